@@ -1,0 +1,44 @@
+import ./helpers { history, new_year }
+
+fn codes_in(register: Register, year: Int) -> Text {
+  register.codes_on(new_year(year)).keys().sorted().join(" ")
+}
+
+test "a change takes effect on its date" {
+  register = history("A B C", ["2017 A D", "2017 B D"])
+  eve = new_year(2017).plus_days(-1) else panic("that's a date")
+  expect register.codes_on(eve).keys() == ["A", "B", "C"]
+  expect codes_in(register, 2017) == "C D"
+}
+
+test "a reused code is another district" {
+  register = history("A B", ["2018 B A", "2016 A C"])
+  expect codes_in(register, 2016) == "B C"
+  expect register.districts[register.codes_on(new_year(2015))["B"]].links.map(link => link.to)
+    == [register.codes_on(new_year(2018))["A"]]
+  expect register.codes_on(new_year(2015))["A"] != register.codes_on(new_year(2018))["A"]
+}
+
+test "two districts can swap their codes on one day" {
+  register = history("A B", ["2016 A B", "2016 B A"])
+  after = register.codes_on(new_year(2016))
+  expect register.districts[0].links[0].to == after["B"]
+  expect register.districts[1].links[0].to == after["A"]
+}
+
+test "a register that contradicts itself is refused" {
+  expect history("A", ["2016 X B"]) fails Contradiction.unknown_source("X", _)
+  expect history("A", ["2016 A B", "2017 A C"]) fails Contradiction.unknown_source("A", _)
+  expect history("A", ["2016 A B", "2016 B C"]) fails Contradiction.unknown_source("B", _)
+  expect history("A B", ["2016 A B"]) fails Contradiction.code_in_use("B", _)
+  expect history("A", ["2016 A B", "2016 A B"]) fails Contradiction.repeated_transfer("A", "B", _)
+}
+
+test "weights may be rounded or unpublished, but can't lose a piece" {
+  expect codes_in(history("A", ["2016 A B 0.49", "2016 A C 0.49"]), 2016) == "B C"
+  expect codes_in(history("A", ["2016 A B 0.51", "2016 A C 0.51"]), 2016) == "B C"
+  expect codes_in(history("A", ["2016 A B 0.4", "2016 A C"]), 2016) == "B C"
+  expect history("A", ["2016 A B 0.49", "2016 A C 0.489"]) fails Contradiction.bad_weights(_, _, _)
+  expect history("A", ["2016 A B 0.51", "2016 A C 0.511"]) fails Contradiction.bad_weights(_, _, _)
+  expect history("A", ["2016 A B 0.4"]) fails Contradiction.bad_weights("A", _, _)
+}
