@@ -22,7 +22,13 @@ pub data Transfer { date: Date, from: Code, to: Code, weight: Weight? = none }
 pub data Link { to: Size, weight: Weight? }
 
 // `end` is the first day without the district, and `links` says where its land went on that day.
-pub data District { code: Code, start: Date, end: Date? = none, links: List<Link> = [] }
+pub data District {
+  code: Code,
+  name: Text = "",  // is set by `Register.confirm`
+  start: Date,
+  end: Date? = none,
+  links: List<Link> = [],
+}
 
 pub fn District.exists_on(self, date: Date) -> Bool {
   @start <= date and not (@end is some(end) and end <= date)
@@ -36,6 +42,8 @@ pub type Contradiction =
   | code_in_use(code: Text, date: Date)
   | repeated_transfer(from: Text, to: Text, date: Date)
   | bad_weights(code: Text, date: Date, total: Fraction)
+  | unexplained_district(code: Text, date: Date)
+  | vanished_district(code: Text, date: Date)
 
 pub fn Contradiction.message(self) -> Text {
   match self {
@@ -45,6 +53,9 @@ pub fn Contradiction.message(self) -> Text {
     :repeated_transfer(from, to, date) => "the change from {from} to {to} on {date} is listed twice"
     :bad_weights(code, date, total) =>
       "the weights for {code} on {date} add up to {total.text().without_trailing_zeros()}, not 1"
+    :unexplained_district(code, date) =>
+      "{code} is listed on {date}, but by the recorded changes it didn't exist then"
+    :vanished_district(code, date) => "{code} isn't listed on {date}, but no change has ended it"
   }
 }
 
@@ -128,4 +139,17 @@ pub fn Register.codes_on(self, date: Date) -> Map<Code, Size> {
   }
 
   ids
+}
+
+// Checks the register against the official list of a date's districts, which shows up changes that
+// were never recorded, and takes the districts' names from that list.
+pub fn Register.confirm(edit self, date: Date, names: Map<Code, Text>) {
+  ids = @codes_on(date)
+  for code, _ in names {
+    if not ids.has(code) { fail Contradiction.unexplained_district(code, date) }
+  }
+
+  for code, id in ids {
+    @districts[id].name = names.get(code) else fail Contradiction.vanished_district(code, date)
+  }
 }

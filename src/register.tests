@@ -42,3 +42,14 @@ test "weights may be rounded or unpublished, but can't lose a piece" {
   expect history("A", ["2016 A B 0.51", "2016 A C 0.511"]) fails Contradiction.bad_weights(_, _, _)
   expect history("A", ["2016 A B 0.4"]) fails Contradiction.bad_weights("A", _, _)
 }
+
+test "the official list names the districts, and has to agree with the changes" {
+  var register = history("A", ["2016 A B"])
+  register.confirm(new_year(2016), Map.of_pairs([("B", "Birch")]))
+  expect register.districts.map(district => district.name) == ["", "Birch"]
+  expect register.confirm(
+    new_year(2016),
+    Map.of_pairs([("A", "Ash"), ("B", "Birch")]),
+  ) fails Contradiction.unexplained_district("A", _)
+  expect register.confirm(new_year(2016), Map()) fails Contradiction.vanished_district("B", _)
+}
