@@ -1,0 +1,46 @@
+import ./areas
+import ./figures { Figure }
+import ./helpers { history, new_year }
+
+// A and B merge, and C stays. So the areas are C and M.
+fn totals_of(a: Figure, b: Figure, c: Figure) -> List<Total> {
+  layout = areas.lay_out(history("A B C", ["2016 A M", "2016 B M"]), new_year(2016))
+  add_up(layout, [
+    Source { district: 0, figure: a },
+    Source { district: 1, figure: b },
+    Source { district: 2, figure: c },
+  ])
+}
+
+test "merged districts are added together" {
+  totals = totals_of(:published(3), :published(4), :published(0))
+  expect totals[0].count() == 0 and totals[1].count() == 7
+}
+
+test "a gap makes its own area incomplete, and no other" {
+  gap = each(Figure.withheld, Figure.missing)
+  totals = totals_of(:published(3), gap, :published(5))
+  expect totals[0].count() == 5 and totals[1].count() is none
+  expect totals[1].known == 3 and totals[1].gaps == [Source { district: 1, figure: gap }]
+}
+
+test "the largest counts don't overflow" {
+  most = Figure.published(Int.max_value())
+  merged = totals_of(most, most, most)[1]
+  expect merged.count() == i128(Int.max_value()) * 2
+  expect rate(merged, merged, u32.max_value()) == i128(u32.max_value()) * 100
+}
+
+test "a rate is rounded to the nearest hundredth" {
+  expect rate(Total { known: 1 }, Total { known: 3 }, 1000) == 33_333
+  expect rate(Total { known: 2 }, Total { known: 3 }, 1000) == 66_667
+  expect rate(Total { known: 1 }, Total { known: 200 }, 1) == 1
+  expect rate(Total { known: 0 }, Total { known: 5 }, 1000) == 0
+}
+
+test "there's no rate without both counts, or with a base of zero" {
+  incomplete = totals_of(:published(3), :withheld, :published(5))[1]
+  expect rate(incomplete, Total { known: 10 }, 1000) is none
+  expect rate(Total { known: 10 }, incomplete, 1000) is none
+  expect rate(Total { known: 10 }, Total { known: 0 }, 1000) is none
+}
