@@ -1,0 +1,120 @@
+// Writes the table, with a row for each area and year.
+import csv
+import decimal
+import time { Date }
+import ./areas { Area }
+import ./figures { Figure, Release }
+import ./register { Register }
+import ./totals { Scale, Total }
+
+// A year's counts, and what their rates are relative to.
+pub data Year { counts: Release, bases: Release }
+
+pub data Style { map_date: Date, scale: Scale }
+
+const columns: List<Text> = [
+  "area", "name", "districts", "year", "count", "base", "rate", "status", "footnote",
+]
+
+// A name or a footnote lists this many districts, and counts the rest.
+const max_listed = 4
+
+pub fn csv_table(register: Register, years: [Year], style: Style) -> Text {
+  layout = areas.lay_out(register, style.map_date)
+  counts = years.map(year => totals.add_up(layout, figures.join(register, year.counts)))
+  bases = years.map(year => totals.add_up(layout, figures.join(register, year.bases)))
+
+  // Names come from another server, so a spreadsheet mustn't run one as a formula.
+  var out = csv.Writer.for_people(',', line_ending: :lf)
+  out.write_row(columns)
+  for a, area in layout.areas {
+    heading = area_cells(register, area)
+    for y, year in years {
+      count = counts[y][a]
+      base = bases[y][a]
+      numbers = number_cells(count, base, style.scale)
+      for cell in heading { out.write_cell(cell) }
+      out.write_cell("{year.counts.year}")
+      for cell in [numbers.count, numbers.base, numbers.rate] { out.write_cell(cell) }
+      out.write_cell(numbers.status.name)
+      out.write_cell(footnote(register, area, year, count, base))
+      out.end_row()
+    }
+  }
+
+  out.take_text()
+}
+
+// A group's id has a space in it, so a map can't mistake it for the code of a single district.
+fn area_cells(register: Register, area: Area) -> List<Text> {
+  codes = area.districts.map(id => register.districts[id].code)
+  id = if codes.size == 1 { codes[0] } else { "group {codes[0]}" }
+  [id, short_list(area.districts.map(each => register.districts[each].name)), codes.join(" ")]
+}
+
+type Status = exact | incomplete
+
+data NumberCells { count: Text, base: Text, rate: Text, status: Status }
+
+fn number_cells(count: Total, base: Total, scale: Scale) -> NumberCells {
+  // **Withheld is never zero.** A total with a gap shows no number, and nor does its rate.
+  claim if not count.gaps.is_empty() { result.count == "" and result.rate == "" }
+  claim if not base.gaps.is_empty() { result.base == "" and result.rate == "" }
+  claim (result.status is :incomplete) == (count.gaps.size + base.gaps.size > 0)
+
+  NumberCells {
+    count: number_cell(count.count(), 0),
+    base: number_cell(base.count(), 0),
+    rate: number_cell(totals.rate(count, base, scale), totals.rate_places),
+    status: if count.count() is none or base.count() is none { :incomplete } else { :exact },
+  }
+}
+
+fn number_cell(units: i128?, places: decimal.Places) -> Text {
+  decimal.text(units else return "", places)
+}
+
+fn footnote(register: Register, area: Area, year: Year, count: Total, base: Total) -> Text {
+  var sentences = List<Text>()
+  if area.districts.size > 1 {
+    sentences.push("Combines {area.districts.size} districts, to cover the same land every year.")
+  }
+
+  sentences.append(total_notes(register, year.counts.series, count))
+  sentences.append(total_notes(register, year.bases.series, base))
+  if base.count() == 0 {
+    sentences.push("No rate, as the {year.bases.series} figure is 0.")
+  }
+
+  sentences.join(" ")
+}
+
+fn total_notes(register: Register, series: Str, total: Total) -> List<Text> {
+  var sentences = List<Text>()
+  for (figure, words) in [(Figure.withheld, "withheld"), (Figure.missing, "not published")] {
+    gaps = total.gaps.filter(source => source.figure == figure).map(source => source.district)
+    if not gaps.is_empty() {
+      sentences.push("The {series} figure was {words} for {district_list(register, gaps)}.")
+    }
+  }
+
+  if total.count() is none and total.has_published_part {
+    sentences.push("The published parts add up to {total.known}.")
+  }
+
+  sentences
+}
+
+fn district_list(register: Register, ids: [Size]) -> Text {
+  short_list(ids.map(id => "{register.districts[id].name} ({register.districts[id].code})"))
+}
+
+// Such as "A, B and C", or "A, B, C and 2 others".
+fn short_list(names: [Text]) -> Text {
+  require not names.is_empty()
+
+  if names.size == 1 { return names[0] }
+  shown = min(names.size, max_listed) - 1
+  last = if names.size <= max_listed { names[shown] } else { "{names.size - shown} others" }
+  "{names[..shown].join(", ")} and {last}"
+}

@@ -1,0 +1,77 @@
+import ./helpers { history, new_year }
+import ./register { Code }
+
+// Ash and Birch merge into Moor, and Cedar splits into East and West.
+fn county() -> Register {
+  var register = history("A B C", ["2016 A M", "2016 B M", "2016 C E 0.75", "2016 C W 0.25"])
+  register.confirm(new_year(2015), Map.of_pairs([("A", "Ash"), ("B", "Birch"), ("C", "Cedar")]))
+  register.confirm(new_year(2016), Map.of_pairs([("M", "Moor"), ("E", "East"), ("W", "West")]))
+  register
+}
+
+// Reads figures such as "A=1 B=x", where x is withheld.
+fn release(series: Str, year: Int, listing: Str) -> Release {
+  var figures = Map<Code, Figure>()
+  for entry in listing.words() {
+    (code, count) = entry.cut('=')
+    figures[code] = if count?.to_int() is some(n) { :published(n) } else { :withheld }
+  }
+
+  Release { series, year, boundaries_on: new_year(year), figures }
+}
+
+fn year_of(year: Int, homes: Str, people: Str) -> Year {
+  Year { counts: release("homes", year, homes), bases: release("people", year, people) }
+}
+
+fn plain_style() -> Style { Style { map_date: new_year(2016), scale: 1000 } }
+
+// The table's rows below its header, with bars between the cells.
+fn rows_of(years: [Year], style: Style = plain_style()) -> List<Text> {
+  csv.rows(csv_table(county(), years, style), ',')[1..].map(row => row.join("|"))
+}
+
+test "each area has a row for each year, and a rate isn't an average of rates" {
+  years = [
+    year_of(2015, "A=1 B=9 C=8", "A=100 B=300 C=400"),
+    year_of(2016, "M=4 E=1 W=0", "M=400 E=200 W=100"),
+  ]
+  note = "Combines 2 districts, to cover the same land every year."
+  expect rows_of(years) == [
+    "group E|East and West|E W|2015|8|400|20.00|exact|{note}",
+    "group E|East and West|E W|2016|1|300|3.33|exact|{note}",
+    "M|Moor|M|2015|10|400|25.00|exact|",
+    "M|Moor|M|2016|4|400|10.00|exact|",
+  ]
+}
+
+test "a total that needs a withheld figure is blank, and says why" {
+  expect rows_of([year_of(2015, "A=x B=9 C=8", "A=100 B=300 C=400")])[1]
+    == "M|Moor|M|2015||400||incomplete|The homes figure was withheld for Ash (A). "
+      + "The published parts add up to 9."
+}
+
+test "with no published part, not even the footnote has a zero" {
+  expect rows_of([year_of(2015, "A=1 B=9 C=8", "B=x C=400")])[1]
+    == "M|Moor|M|2015|10|||incomplete|The people figure was withheld for Birch (B). "
+      + "The people figure was not published for Ash (A)."
+}
+
+test "a base of zero has no rate" {
+  expect rows_of([year_of(2015, "A=1 B=0 C=8", "A=0 B=0 C=400")])[1]
+    == "M|Moor|M|2015|1|0||exact|No rate, as the people figure is 0."
+}
+
+test "a spreadsheet won't run a name" {
+  var register = history("A", [])
+  register.confirm(new_year(2015), Map.of_pairs([("A", "=1+1, \"Ash\"")]))
+  text = csv_table(register, [year_of(2015, "A=1", "A=1")], plain_style())
+  expect csv.rows(text, ',')[1][1] == "'=1+1, \"Ash\""
+}
+
+test short_list {
+  ["A"]                     => "A"
+  ["A", "B"]                => "A and B"
+  ["A", "B", "C", "D"]      => "A, B, C and D"
+  ["A", "B", "C", "D", "E"] => "A, B, C and 2 others"
+}
