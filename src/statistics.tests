@@ -1,0 +1,56 @@
+import error
+
+// Fetches a release from a service that sends these pages.
+fn fetched(pages: [Str]) -> Release {
+  with Http = web.FakeHttp { replies: pages.map(page => web.reply(200, page)) } {
+    at("https://stats.example").release("homes", 2015)
+  }
+}
+
+fn page_of(rows: Str, next: Str = "null", date: Str = "2015-01-01") -> Text {
+  `{"boundaries_on":"` + date + `","figures":[` + rows + `],"next":` + next + "\}"
+}
+
+test "only a count that isn't withheld is published" {
+  rows = [
+    `{"code":"A","count":0,"rate":9.5}`,
+    `{"code":"B","withheld":true}`,
+    `{"code":"C","count":0,"withheld":true}`,
+    `{"code":"D","count":null}`,
+  ]
+  expect fetched([page_of(rows.join(","))]).figures.values()
+    == [:published(0), :withheld, :withheld, :missing]
+}
+
+test "every page is read, and names are escaped" {
+  var http = web.FakeHttp {
+    replies: [
+      web.reply(200, page_of(`{"code":"A","count":1}`, next: `"a&b"`)),
+      web.reply(200, page_of(`{"code":"B","count":2}`)),
+    ],
+  }
+
+  with Http = edit http {
+    expect at("https://stats.example").release("new homes", 2015).figures.keys() == ["A", "B"]
+  }
+
+  expect http.sent[1].url == "https://stats.example/figures?series=new%20homes&year=2015&page=a%26b"
+}
+
+test "a count has to be a whole number that isn't negative" {
+  count = each("-1", "2.5", `"x"`, "9223372036854775808")
+  expect fetched([page_of(`{"code":"A","count":` + count + "\}")]) fails error.Error { .. }
+}
+
+test "pages that don't fit together are refused" {
+  row = `{"code":"A","count":1}`
+  first = page_of(row, next: `"2"`)
+  expect fetched([first, page_of(row)]) fails BadReply { message: "it lists A twice" }
+  expect fetched([first, page_of("", next: `"2"`)]) fails BadReply {
+    message: "its pages go round in a circle",
+  }
+
+  expect fetched([first, page_of("", date: "2016-01-01")]) fails BadReply {
+    message: "its pages are on the boundaries of different dates",
+  }
+}
