@@ -122,3 +122,78 @@ test "a table that can't be saved is reported" {
     expect run_command("{both_years} --out nowhere/new.csv").exit_code == 4
   })
 }
+
+// ## When the services let us down
+
+// Runs the usual command, which has to fail with this code and leave the old table alone. Returns
+// its last message.
+fn refusal(exit_code: Int) -> Text {
+  run = run_command("{both_years} --out old.csv")
+  expect run.exit_code == exit_code and run.stdout == "" and read_file("old.csv") == "old"
+  run.stderr.lines().last() else ""
+}
+
+test "a service that's down, stalled or sending rubbish gives no table" {
+  with_services(() => {
+    peer = each("statistics", "geography")
+    set_peer_behavior(
+      peer,
+      each(
+        Behavior { response: :down },
+        Behavior { response: :stall },
+        Behavior { response: :status(503) },
+        Behavior { body: "<html>" },
+        Behavior { body: "\{\}" },
+      ),
+    )
+    expect refusal(3).contains("from the {peer} service")
+  })
+}
+
+test "a year that isn't published is an error, and not a year of zeros" {
+  with_services(() => {
+    run = run_command("homes --from 2015 --to 2017")
+    expect run.exit_code == 3 and run.stdout == ""
+    expect run.stderr.starts_with(
+      "oldfigures: can't get homes for 2017 from the statistics service"
+    )
+  })
+}
+
+test "a call that fails is tried three times" {
+  with_services(() => {
+    set_peer_behavior("geography", Behavior { path: "/changes", response: :status(500) })
+    since = checkpoint()
+    expect refusal(3).contains("can't get the boundary changes")
+    expect since.outgoing_calls("GET /changes").size == 3
+  })
+}
+
+test "a register that has lost its changes is caught by the lists of districts" {
+  with_services(() => {
+    set_peer_behavior("geography", Behavior { path: "/changes", body: `{"changes":[]}` })
+    expect refusal(1)
+      == "oldfigures: the register of boundary changes doesn't add up: "
+        + "M is listed on 2016-01-01, but by the recorded changes it didn't exist then"
+  })
+}
+
+test "a figure for a district that didn't exist on its date is refused" {
+  with_services(() => {
+    body = `{"boundaries_on":"2016-01-01","figures":[{"code":"B","count":1}]}`
+    set_peer_behavior("statistics", Behavior { body })
+    expect refusal(1)
+      == "oldfigures: homes for 2015 has a figure for B, but no district had that code on 2016-01-01"
+  })
+}
+
+test "whatever fails, the file has the old table or the whole new one" {
+  with_services(() => {
+    run = simulate(() => run_command("{both_years} --out old.csv"))
+    saved = read_file("old.csv")
+    expect saved == grouped_table or (saved == "old" and run.exit_code != 0)
+
+    expect run_command("{both_years} --out old.csv").exit_code == 0
+    expect read_file("old.csv") == grouped_table
+  })
+}
