@@ -1,8 +1,8 @@
 import ./helpers { history, new_year }
 
 // Such as "A+B C", for two areas.
-fn areas_in(register: Register, map_year: Int) -> Text {
-  lay_out(register, new_year(map_year)).areas
+fn areas_in(register: Register, map_year: Int, method: Method = :group) -> Text {
+  lay_out(register, new_year(map_year), method).areas
     .map(area => area.districts.map(id => register.districts[id].code).join("+"))
     .join(" ")
 }
@@ -23,5 +23,51 @@ test "a chain of small transfers ties districts that never met" {
 test "a reused code doesn't tie two pieces of land" {
   register = history("A B", ["2016 A C", "2018 B A"])
   expect areas_in(register, 2020) == "A C"
-  expect lay_out(register, new_year(2020)).area_of == [1, 0, 1, 0]
+  expect lay_out(register, new_year(2020), :group).shares.map(shares => shares[0].area)
+    == [1, 0, 1, 0]
+}
+
+// Shares out a count from the first district of 2015, on a map of 2020. Gives each area's piece.
+fn pieces_of(count: Int, register: Register) -> List<(Size, Int)> {
+  shares = lay_out(register, new_year(2020), :estimate).shares[0]
+  pieces = share_out(count, shares)
+  List.filled_by(shares.size, i => (shares[i].area, pieces[i]))
+}
+
+test "weights are only used when estimates are asked for" {
+  register = history("A", ["2016 A X 0.75", "2016 A Y 0.25"])
+  expect areas_in(register, 2020, :group) == "X+Y"
+  expect areas_in(register, 2020, :estimate) == "X Y"
+  expect pieces_of(10, register) == [(0, 8), (1, 2)]
+}
+
+test "rounded weights still share out everything, and a tie goes to the first area" {
+  register = history("A", ["2016 A Z 0.33", "2016 A Y 0.33", "2016 A X 0.33"])
+  expect pieces_of(300, register) == [(0, 100), (1, 100), (2, 100)]
+  expect pieces_of(100, register) == [(0, 34), (1, 33), (2, 33)]
+  expect pieces_of(Int.max_value(), register).sum(piece => piece.1) == Int.max_value()
+}
+
+test "a count is rounded once, and not at each change" {
+  // Rounding at each change would send the one home to B, and then on to X.
+  register = history("A", ["2016 A B 0.6", "2016 A C 0.4", "2017 B X 0.5", "2017 B Y 0.5"])
+  expect pieces_of(1, register) == [(0, 1), (1, 0), (2, 0)]
+  expect pieces_of(10, register) == [(0, 4), (1, 3), (2, 3)]
+}
+
+test "a split that's undone needs no estimate" {
+  register = history("A", ["2016 A B 0.5", "2016 A C 0.5", "2017 B D", "2017 C D"])
+  expect pieces_of(7, register) == [(0, 7)]
+}
+
+test "a split that lacks a weight stays a group, through its later splits too" {
+  register = history("A B", [
+    "2016 A C 0.5", "2016 A D", "2017 D E 0.5", "2017 D F 0.5", "2016 B X 0.5", "2016 B Y 0.5",
+  ])
+  expect areas_in(register, 2020, :estimate) == "C+E+F X Y"
+}
+
+test "changes after the map's date are never estimated" {
+  register = history("A B", ["2016 A X 0.5", "2016 A Y 0.5", "2018 Y M 1", "2018 B M 1"])
+  expect areas_in(register, 2017, :estimate) == "B+Y X"
 }

@@ -20,7 +20,7 @@ const columns: List<Text> = [
 const max_listed = 4
 
 pub fn csv_table(register: Register, years: [Year], style: Style) -> Text {
-  layout = areas.lay_out(register, style.map_date)
+  layout = areas.lay_out(register, style.map_date, :group)
   counts = years.map(year => totals.add_up(layout, figures.join(register, year.counts)))
   bases = years.map(year => totals.add_up(layout, figures.join(register, year.bases)))
 

@@ -1,12 +1,13 @@
 // Adds up figures into areas, and works out rates from the totals.
-import ./areas { Layout }
+import ./areas { Layout, Share }
 import ./figures { Source, published_amount }
 
 // `known` adds up the published parts, so it's only the area's count if there are no `gaps`.
 pub type Total {
   pub readonly known: i128 = 0,
   pub readonly has_published_part: Bool = false,
-  pub readonly gaps: List<Source> = [],  // the withheld and missing figures that it needs
+  pub readonly gaps: List<Source> = [],          // the withheld and missing figures that it needs
+  pub readonly estimated_from: List<Size> = [],  // the districts whose counts it has a share of
 }
 
 pub fn Total.count(self) -> i128? {
@@ -15,13 +16,38 @@ pub fn Total.count(self) -> i128? {
   if @gaps.is_empty() { @known } else { none }
 }
 
-fn Total.add(edit self, source: Source) {
-  match source.figure {
-    :published(count) => {
-      @known += count
-      @has_published_part = true
+// Every area with some of the source's land has a gap if the figure is unpublished, and is marked
+// as an estimate if it only got a share of the count.
+spec fn is_marked(totals: [Total], source: Source, shares: [Share]) -> Bool {
+  every share in shares {
+    share.area < totals.size and match source.figure {
+      :published(_) => shares.size == 1 or totals[share.area].estimated_from.size > 0
+      :withheld | :missing => totals[share.area].gaps.size > 0
     }
-    :withheld | :missing => @gaps.push(source)
+  }
+}
+
+spec fn keeps_marks(before: [Total], after: [Total]) -> Bool {
+  after.size == before.size and every area in 0..before.size {
+    after[area].gaps.size >= before[area].gaps.size
+      and after[area].estimated_from.size >= before[area].estimated_from.size
+  }
+}
+
+// Adds one district's figure to the areas that share its land.
+fn add_source(edit totals: List<Total>, source: Source, shares: [Share]) {
+  claim is_marked(totals, source, shares) and keeps_marks(old totals, totals)
+
+  :published(count) = source.figure else {
+    for share in shares { totals[share.area].gaps.push(source) }
+    return
+  }
+
+  for i, piece in areas.share_out(count, shares) {
+    edit total = totals[shares[i].area]
+    total.known += piece
+    total.has_published_part = true
+    if shares.size > 1 { total.estimated_from.push(source.district) }
   }
 }
 
@@ -32,13 +58,17 @@ pub fn add_up(layout: Layout, sources: [Source]) -> List<Total> {
   // **Nothing is made or lost.**
   claim result.sum(total => total.known) == sources.sum(source => published_amount(source.figure))
 
-  // **Withheld is never zero.** An area that needs an unpublished figure has no count.
+  // **Withheld is never zero, and estimates say so.**
   claim every source in sources {
-    source.figure is :published(_) or not result[layout.area_of[source.district]].gaps.is_empty()
+    source.district < layout.shares.size
+      and is_marked(result, source, layout.shares[source.district])
   }
 
   var totals = List.filled(layout.areas.size, Total {})
-  for source in sources { totals[layout.area_of[source.district]].add(source) }
+  for source in sources {
+    add_source(edit totals, source, layout.shares[source.district])
+  }
+
   totals
 }
 

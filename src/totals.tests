@@ -1,10 +1,9 @@
-import ./areas
 import ./figures { Figure }
 import ./helpers { history, new_year }
 
 // A and B merge, and C stays. So the areas are C and M.
 fn totals_of(a: Figure, b: Figure, c: Figure) -> List<Total> {
-  layout = areas.lay_out(history("A B C", ["2016 A M", "2016 B M"]), new_year(2016))
+  layout = areas.lay_out(history("A B C", ["2016 A M", "2016 B M"]), new_year(2016), :group)
   add_up(layout, [
     Source { district: 0, figure: a },
     Source { district: 1, figure: b },
@@ -43,4 +42,22 @@ test "there's no rate without both counts, or with a base of zero" {
   expect rate(incomplete, Total { known: 10 }, 1000) is none
   expect rate(Total { known: 10 }, incomplete, 1000) is none
   expect rate(Total { known: 10 }, Total { known: 0 }, 1000) is none
+}
+
+// A gives land to B with this weight. So the areas are A and B.
+fn estimates_of(a: Figure, b: Figure, kept: Str, given: Str) -> List<Total> {
+  register = history("A B", ["2016 A A {kept}", "2016 A B {given}", "2016 B B"])
+  layout = areas.lay_out(register, new_year(2016), :estimate)
+  add_up(layout, [Source { district: 0, figure: a }, Source { district: 1, figure: b }])
+}
+
+test "shares of a count are added to whole ones, and marked" {
+  totals = estimates_of(:published(11), :published(100), "0.7", "0.3")
+  expect totals.map(total => total.count()) == [8, 103]
+  expect totals.all(total => total.estimated_from == [0])
+}
+
+test "a withheld figure reaches every area that has some of its land, whatever the weight" {
+  (kept, given) = each(("0.7", "0.3"), ("1", "0"))
+  expect estimates_of(:withheld, :published(100), kept, given).all(total => total.count() is none)
 }
