@@ -9,6 +9,7 @@ import settings
 import system
 import tasks
 import time { Date }
+import ./areas { Method }
 import ./figures { Release, UnknownDistrict }
 import ./geography { Geography }
 import ./register { Contradiction, Register }
@@ -26,6 +27,7 @@ data Options {
   per: Series = "population",  // the series that rates are relative to
   scale: Scale = 1000,         // a rate is for this many of that series
   map_date: Date?,             // the date of your map's boundaries (default: the figures' latest)
+  estimate: Bool,              // share out split districts by published weights, and don't group
   out: cli.File?,              // where to save the table (default: print it)
 } where from <= to, "--from is after --to"
 
@@ -109,7 +111,8 @@ fn run(options: Options) {
   map_date = options.map_date else dates.max() else panic("there's at least one year")
   history = fetch_register(surveyor, dates, map_date)
 
-  style = report.Style { map_date, scale: options.scale }
+  method: Method = if options.estimate { :estimate } else { :group }
+  style = report.Style { map_date, method, scale: options.scale }
   text = report.csv_table(history, years, style) catch e {
     fail Failure.contradiction(system.unquoted_line(e.message()))
   }

@@ -92,6 +92,21 @@ test "it prints or saves a table of comparable areas" {
   })
 }
 
+test "it estimates when it's asked to" {
+  with_services(() => {
+    expect run_command("{both_years} --estimate").stdout == """
+      area,name,districts,year,count,base,rate,status,footnote
+      A,East,A,2015,4,600,6.67,estimated,"The homes figure is estimated from Cedar (C), by published weights."
+      A,East,A,2016,6,600,10.00,exact,
+      M,Moor,M,2015,30,4000,7.50,exact,
+      M,Moor,M,2016,40,4000,10.00,exact,
+      W,West,W,2015,3,400,7.50,estimated,"The homes figure is estimated from Cedar (C), by published weights."
+      W,West,W,2016,,400,,incomplete,The homes figure was withheld for West (W).
+
+      """
+  })
+}
+
 test "the map's date, the base and the scale can be chosen" {
   with_services(() => {
     run = run_command("homes --from 2015 --to 2015 --map-date 2015-06-01 --scale 100")

@@ -2,7 +2,7 @@
 import csv
 import decimal
 import time { Date }
-import ./areas { Area }
+import ./areas { Area, Method }
 import ./figures { Figure, Release }
 import ./register { Register }
 import ./totals { Scale, Total }
@@ -10,7 +10,7 @@ import ./totals { Scale, Total }
 // A year's counts, and what their rates are relative to.
 pub data Year { counts: Release, bases: Release }
 
-pub data Style { map_date: Date, scale: Scale }
+pub data Style { map_date: Date, method: Method, scale: Scale }
 
 const columns: List<Text> = [
   "area", "name", "districts", "year", "count", "base", "rate", "status", "footnote",
@@ -20,7 +20,7 @@ const columns: List<Text> = [
 const max_listed = 4
 
 pub fn csv_table(register: Register, years: [Year], style: Style) -> Text {
-  layout = areas.lay_out(register, style.map_date, :group)
+  layout = areas.lay_out(register, style.map_date, style.method)
   counts = years.map(year => totals.add_up(layout, figures.join(register, year.counts)))
   bases = years.map(year => totals.add_up(layout, figures.join(register, year.bases)))
 
@@ -52,7 +52,7 @@ fn area_cells(register: Register, area: Area) -> List<Text> {
   [id, short_list(area.districts.map(each => register.districts[each].name)), codes.join(" ")]
 }
 
-type Status = exact | incomplete
+type Status = exact | estimated | incomplete
 
 data NumberCells { count: Text, base: Text, rate: Text, status: Status }
 
@@ -62,11 +62,23 @@ fn number_cells(count: Total, base: Total, scale: Scale) -> NumberCells {
   claim if not base.gaps.is_empty() { result.base == "" and result.rate == "" }
   claim (result.status is :incomplete) == (count.gaps.size + base.gaps.size > 0)
 
+  // **Estimates say so.**
+  claim if result.status is :exact { count.estimated_from.size + base.estimated_from.size == 0 }
+
   NumberCells {
     count: number_cell(count.count(), 0),
     base: number_cell(base.count(), 0),
     rate: number_cell(totals.rate(count, base, scale), totals.rate_places),
-    status: if count.count() is none or base.count() is none { :incomplete } else { :exact },
+    status: status_of(count, base),
+  }
+}
+
+fn status_of(count: Total, base: Total) -> Status {
+  if count.count() is none or base.count() is none { return :incomplete }
+  if count.estimated_from.is_empty() and base.estimated_from.is_empty() {
+    :exact
+  } else {
+    :estimated
   }
 }
 
@@ -96,6 +108,11 @@ fn total_notes(register: Register, series: Str, total: Total) -> List<Text> {
     if not gaps.is_empty() {
       sentences.push("The {series} figure was {words} for {district_list(register, gaps)}.")
     }
+  }
+
+  if not total.estimated_from.is_empty() {
+    origins = district_list(register, total.estimated_from)
+    sentences.push("The {series} figure is estimated from {origins}, by published weights.")
   }
 
   if total.count() is none and total.has_published_part {

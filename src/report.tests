@@ -24,7 +24,9 @@ fn year_of(year: Int, homes: Str, people: Str) -> Year {
   Year { counts: release("homes", year, homes), bases: release("people", year, people) }
 }
 
-fn plain_style() -> Style { Style { map_date: new_year(2016), scale: 1000 } }
+fn plain_style() -> Style {
+  Style { map_date: new_year(2016), method: :group, scale: 1000 }
+}
 
 // The table's rows below its header, with bars between the cells.
 fn rows_of(years: [Year], style: Style = plain_style()) -> List<Text> {
@@ -60,6 +62,24 @@ test "with no published part, not even the footnote has a zero" {
 test "a base of zero has no rate" {
   expect rows_of([year_of(2015, "A=1 B=0 C=8", "A=0 B=0 C=400")])[1]
     == "M|Moor|M|2015|1|0||exact|No rate, as the people figure is 0."
+}
+
+test "an estimate is marked, and its rate comes from the whole counts beside it" {
+  years = [year_of(2015, "A=1 B=9 C=7", "A=100 B=300 C=400")]
+  note = "The homes figure is estimated from Cedar (C), by published weights. "
+    + "The people figure is estimated from Cedar (C), by published weights."
+  expect rows_of(years, Style { ..plain_style(), method: :estimate }) == [
+    "E|East|E|2015|5|300|16.67|estimated|{note}",
+    "M|Moor|M|2015|10|400|25.00|exact|",
+    "W|West|W|2015|2|100|20.00|estimated|{note}",
+  ]
+}
+
+test "a withheld figure isn't shared out" {
+  years = [year_of(2015, "A=1 B=9 C=x", "A=100 B=300 C=400")]
+  expect rows_of(years, Style { ..plain_style(), method: :estimate })[2]
+    == "W|West|W|2015||100||incomplete|The homes figure was withheld for Cedar (C). "
+      + "The people figure is estimated from Cedar (C), by published weights."
 }
 
 test "a spreadsheet won't run a name" {
