@@ -28,6 +28,7 @@ data Options {
   scale: Scale = 1000,         // a rate is for this many of that series
   map_date: Date?,             // the date of your map's boundaries (default: the figures' latest)
   estimate: Bool,              // share out split districts by published weights, and don't group
+  by_district: Bool,           // give each district of the map a row, with its area's figures
   out: cli.File?,              // where to save the table (default: print it)
 } where from <= to, "--from is after --to"
 
@@ -112,7 +113,7 @@ fn run(options: Options) {
   history = fetch_register(surveyor, dates, map_date)
 
   method: Method = if options.estimate { :estimate } else { :group }
-  style = report.Style { map_date, method, scale: options.scale }
+  style = report.Style { map_date, method, scale: options.scale, by_district: options.by_district }
   text = report.csv_table(history, years, style) catch e {
     fail Failure.contradiction(system.unquoted_line(e.message()))
   }

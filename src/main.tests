@@ -107,6 +107,18 @@ test "it estimates when it's asked to" {
   })
 }
 
+test "each of the map's districts can have its own rows" {
+  with_services(() => {
+    expect run_command("homes --from 2015 --to 2015 --by-district").stdout == """
+      district,name,area,year,area_count,area_base,rate,status,footnote
+      A,East,group A,2015,7,1000,7.00,exact,"Combines 2 districts, to cover the same land every year."
+      W,West,group A,2015,7,1000,7.00,exact,"Combines 2 districts, to cover the same land every year."
+      M,Moor,M,2015,30,4000,7.50,exact,
+
+      """
+  })
+}
+
 test "the map's date, the base and the scale can be chosen" {
   with_services(() => {
     run = run_command("homes --from 2015 --to 2015 --map-date 2015-06-01 --scale 100")

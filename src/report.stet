@@ -1,4 +1,4 @@
-// Writes the table, with a row for each area and year.
+// Writes the table, with a row for each year of each area, or of each district.
 import csv
 import decimal
 import time { Date }
@@ -10,10 +10,15 @@ import ./totals { Scale, Total }
 // A year's counts, and what their rates are relative to.
 pub data Year { counts: Release, bases: Release }
 
-pub data Style { map_date: Date, method: Method, scale: Scale }
+pub data Style { map_date: Date, method: Method, scale: Scale, by_district: Bool = false }
 
-const columns: List<Text> = [
+const area_columns: List<Text> = [
   "area", "name", "districts", "year", "count", "base", "rate", "status", "footnote",
+]
+
+// A group's counts are repeated for each of its districts, so these columns say whose they are.
+const district_columns: List<Text> = [
+  "district", "name", "area", "year", "area_count", "area_base", "rate", "status", "footnote",
 ]
 
 // A name or a footnote lists this many districts, and counts the rest.
@@ -26,30 +31,49 @@ pub fn csv_table(register: Register, years: [Year], style: Style) -> Text {
 
   // Names come from another server, so a spreadsheet mustn't run one as a formula.
   var out = csv.Writer.for_people(',', line_ending: :lf)
-  out.write_row(columns)
+  out.write_row(if style.by_district { district_columns } else { area_columns })
   for a, area in layout.areas {
-    heading = area_cells(register, area)
-    for y, year in years {
-      count = counts[y][a]
-      base = bases[y][a]
-      numbers = number_cells(count, base, style.scale)
-      for cell in heading { out.write_cell(cell) }
-      out.write_cell("{year.counts.year}")
-      for cell in [numbers.count, numbers.base, numbers.rate] { out.write_cell(cell) }
-      out.write_cell(numbers.status.name)
-      out.write_cell(footnote(register, area, year, count, base))
-      out.end_row()
+    yearly = List.filled_by(
+      years.size,
+      y => year_cells(register, area, years[y], counts[y][a], bases[y][a], style.scale),
+    )
+    for heading in headings(register, area, style.by_district) {
+      for cells in yearly {
+        for cell in heading { out.write_cell(cell) }
+        for cell in cells { out.write_cell(cell) }
+        out.end_row()
+      }
     }
   }
 
   out.take_text()
 }
 
-// A group's id has a space in it, so a map can't mistake it for the code of a single district.
-fn area_cells(register: Register, area: Area) -> List<Text> {
+// The cells that begin an area's rows: one set for the area, or one for each of its districts.
+fn headings(register: Register, area: Area, by_district: Bool) -> List<[Text; 3]> {
   codes = area.districts.map(id => register.districts[id].code)
-  id = if codes.size == 1 { codes[0] } else { "group {codes[0]}" }
-  [id, short_list(area.districts.map(each => register.districts[each].name)), codes.join(" ")]
+  names = area.districts.map(id => register.districts[id].name)
+
+  // A group's id has a space in it, so a map can't mistake it for the code of a single district.
+  area_id: Text = if codes.size == 1 { codes[0] } else { "group {codes[0]}" }
+  if by_district {
+    return List.filled_by(codes.size, i => [codes[i], names[i], area_id])
+  }
+
+  [[area_id, short_list(names), codes.join(" ")]]
+}
+
+fn year_cells(
+  register: Register,
+  area: Area,
+  year: Year,
+  count: Total,
+  base: Total,
+  scale: Scale,
+) -> List<Text> {
+  numbers = number_cells(count, base, scale)
+  note = footnote(register, area, year, count, base)
+  ["{year.counts.year}", numbers.count, numbers.base, numbers.rate, numbers.status.name, note]
 }
 
 type Status = exact | estimated | incomplete
