@@ -1,0 +1,78 @@
+#!/usr/bin/env python3
+# Runs the built program on ten years of 36,000 districts, about as many as France has communes.
+# Each year 1,200 districts merge, split or trade land, and freed codes are reused. In the last year
+# a chain of 5,000 neighbors each pass land to the next, which makes one huge group.
+import collections
+import csv
+import os
+import pathlib
+import random
+import sys
+import time
+
+sys.dont_write_bytecode = True
+sys.path.insert(0, str(pathlib.Path(__file__).resolve().parent.parent / "demo"))
+import services
+
+rng = random.Random(1)
+years = range(2015, 2025)
+codes = [f"{n:05}" for n in range(36_000)]
+free = [f"{n:05}" for n in range(36_000, 40_000)]
+districts, changes, releases = {}, [], {}
+
+
+def change_boundaries(date):
+    rng.shuffle(codes)
+    for _ in range(200):
+        a, b, split, giver, taker, recoded = (codes.pop() for _ in range(6))
+        free.extend([a, b, split, recoded])
+        left, merged, right, new_code = (free.pop(rng.randrange(len(free))) for _ in range(4))
+        moves = [(a, merged, None), (b, merged, None), (split, left, 1 / 3), (split, right, 2 / 3)]
+        moves += [(giver, giver, 0.9), (giver, taker, 0.1), (taker, taker, 1), (recoded, new_code, 1)]
+        changes.extend((date, *move) for move in moves)
+        codes[:0] = [left, merged, right, new_code, giver, taker]
+
+
+for year in years:
+    date = f"{year}-01-01"
+    if year == years[-1]:
+        chain = codes[-5000:]
+        for giver, taker in zip(chain, chain[1:] + chain[:1]):
+            changes += [(date, giver, giver, 0.97), (date, giver, taker, 0.03)]
+    elif year != years[0]:
+        change_boundaries(date)
+    districts[date] = {code: f"Commune {code}" for code in codes}
+    releases["homes", year] = (date, {code: rng.randrange(500) for code in codes})
+    releases["population", year] = (date, {code: rng.randrange(50_000) for code in codes})
+
+for code in rng.sample(sorted(releases["homes", 2017][1]), 1000):
+    releases["homes", 2017][1][code] = None
+
+
+def table(*options):
+    started = time.monotonic()
+    command = [os.environ["PROGRAM"], "homes", "--from=2015", "--to=2024", "--out=table.csv", *options]
+    services.run(command, districts, changes, releases, page_size=5000, check=True, timeout=300)
+    with open("table.csv", newline="") as file:
+        rows = list(csv.DictReader(file))
+    print(f"{options}: {len(rows)} rows in {time.monotonic() - started:.1f}s")
+    return rows
+
+
+for options, statuses in [((), set()), (("--estimate",), {"estimated"})]:
+    rows = table(*options)
+    assert {row["status"] for row in rows} == {"exact", "incomplete"} | statuses
+    by_year = collections.defaultdict(list)
+    for row in rows:
+        by_year[int(row["year"])].append(row)
+
+    for year in years:
+        mapped = [code for row in by_year[year] for code in row["districts"].split()]
+        assert sorted(mapped) == sorted(codes), year
+        people = sum(int(row["base"]) for row in by_year[year])
+        assert people == sum(releases["population", year][1].values()), year
+        if year != 2017:
+            homes = sum(int(row["count"]) for row in by_year[year])
+            assert homes == sum(releases["homes", year][1].values()), year
+
+assert len(table("--by-district")) == len(codes) * len(years)
