@@ -102,6 +102,12 @@ fn inherited_shares(links: [Link], shares: [List<Share>]) -> List<Share> {
 pub fn share_out(amount: Int, shares: [Share]) -> List<Int> {
   claim result.size == shares.size and result.sum() == amount
 
+  // Each piece is less than one away from its exact share.
+  claim every i in 0..shares.size {
+    whole = shares.map(share => share.parts).sum()
+    -whole < result[i] * whole - amount * shares[i].parts < whole
+  }
+
   decimal.split_by_weights(amount, shares.map(share => share.parts))
     else panic("a district's shares add up to all_parts")
 }

@@ -25,6 +25,10 @@ pub spec fn published_amount(figure: Figure) -> Int {
   if figure is :published(count) { count } else { 0 }
 }
 
+spec fn has_source(sources: [Source], district: Int) -> Bool {
+  any source in sources { source.district == district }
+}
+
 // Returns a source for each district that existed on the release's date, in the register's order.
 pub fn join(register: Register, release: Release) -> List<Source> {
   // **Code and date.** Each source is a district of that date, with the figure for its own code.
@@ -37,6 +41,11 @@ pub fn join(register: Register, release: Release) -> List<Source> {
     }
   }
 
+  // A district that the release leaves out still has a source, so it can't pass for a zero.
+  claim if succeeds {
+    every _, id in register.codes_on(release.boundaries_on) { has_source(result, id) }
+  }
+
   // No published count is dropped, or used twice.
   claim if succeeds {
     result.sum(source => published_amount(source.figure))
@@ -47,12 +56,20 @@ pub fn join(register: Register, release: Release) -> List<Source> {
   ids = register.codes_on(date)
   var sources = List<Source>()
   for code, figure in release.figures {
+    invariant every done, _ in release.figures {
+      _rest.has(done) or (ids.has(done) and has_source(sources, ids[done]))
+    }
+
     district = ids.get(code)
       else fail UnknownDistrict { series: release.series, year: release.year, code, date }
     sources.push(Source { district, figure })
   }
 
   for code, district in ids {
+    invariant every done, id in ids {
+      if release.figures.has(done) or not _rest.has(done) { has_source(sources, id) }
+    }
+
     if not release.figures.has(code) { sources.push(Source { district, figure: :missing }) }
   }
 

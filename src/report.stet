@@ -81,6 +81,10 @@ type Status = exact | estimated | incomplete
 data NumberCells { count: Text, base: Text, rate: Text, status: Status }
 
 fn number_cells(count: Total, base: Total, scale: Scale) -> NumberCells {
+  claim if count.gaps.is_empty() { result.count == decimal.text(count.known, 0) }
+  claim if base.gaps.is_empty() { result.base == decimal.text(base.known, 0) }
+  claim if totals.rate(count, base, scale) is some(rate) { result.rate == decimal.text(rate, 2) }
+
   // **Withheld is never zero.** A total with a gap shows no number, and nor does its rate.
   claim if not count.gaps.is_empty() { result.count == "" and result.rate == "" }
   claim if not base.gaps.is_empty() { result.base == "" and result.rate == "" }

@@ -34,9 +34,14 @@ spec fn keeps_marks(before: [Total], after: [Total]) -> Bool {
   }
 }
 
+spec fn has_no_estimates(totals: [Total]) -> Bool {
+  every total in totals { total.estimated_from.is_empty() }
+}
+
 // Adds one district's figure to the areas that share its land.
 fn add_source(edit totals: List<Total>, source: Source, shares: [Share]) {
   claim is_marked(totals, source, shares) and keeps_marks(old totals, totals)
+  claim if shares.size == 1 and has_no_estimates(old totals) { has_no_estimates(totals) }
 
   :published(count) = source.figure else {
     for share in shares { totals[share.area].gaps.push(source) }
@@ -63,6 +68,13 @@ pub fn add_up(layout: Layout, sources: [Source]) -> List<Total> {
     source.district < layout.shares.size
       and is_marked(result, source, layout.shares[source.district])
   }
+
+  // There's no gap without an unpublished figure, and no estimate without a shared district.
+  claim every total in result {
+    every gap in total.gaps { gap.figure is not :published(_) }
+  }
+
+  claim if every shares in layout.shares { shares.size == 1 } { has_no_estimates(result) }
 
   var totals = List.filled(layout.areas.size, Total {})
   for source in sources {
