@@ -1,7 +1,7 @@
 # Notes
 
 ## Open questions
-- **Which services?** SPEC.md names none, so this project defines a small JSON API for each. A real
+- **Which services?** SPEC.md names none, so README.md defines a small JSON API for each. A real
   agency's API would need an adapter.
 - **What if a split has no published weights, and estimates were asked for?** Nothing is guessed.
   Its pieces stay together as a group, and the rest of the map is still estimated.
@@ -21,3 +21,18 @@
 5. A rate is worked out from the counts in its own row, and never from other rates.
 6. Nothing is estimated unless I ask, and every estimate says that it is one.
 7. If a service fails, or the services contradict each other, I get an error and no table.
+
+## Other rules
+- A figure that's marked as withheld is withheld, even if it comes with a count.
+- A district that a year's figures leave out, or give no count, makes its totals incomplete. A whole
+  year that the service doesn't have is an error.
+- Weights only lead forward in time. Changes after `--map-date` are grouped, even with `--estimate`.
+- Weights are rounded to nine places, and multiplied along a chain of changes to 18. A count is
+  rounded once, at the end, and of two equal remainders the earlier area's is rounded up.
+- Any transfer of land ties two districts into a group, even if its weight is 0.
+- A rate has two places, and a half rounds up. A base of 0 gives a blank rate and a footnote.
+- Areas are in order of their lowest codes, and a group's id is made from that code.
+- A name or a footnote lists up to four districts. Of more, it lists three and counts the rest.
+- A cell that a spreadsheet would run as a formula gets a `'` in front.
+- Up to four calls are made at once. Each is tried up to three times, for 30 seconds each.
+- After the table is written, a line on standard error gives the map's date.
