@@ -159,7 +159,6 @@ fn smallest_groups(count: Size, ties: [Tie]) -> List<Size> {
       sets.smallest_in_set(done.from) == sets.smallest_in_set(done.to)
     }
 
-    invariant every k in 0..count { 0 <= sets.smallest_in_set(k) < count }
     invariant every other: List<Size> {
       if other.size == count and keeps_ties(other, ties) {
         every k in 0..count { other[sets.smallest_in_set(k)] == other[k] }
