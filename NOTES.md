@@ -28,7 +28,7 @@
   year that the service doesn't have is an error.
 - Weights only lead forward in time. Changes after `--map-date` are grouped, even with `--estimate`.
 - Weights are rounded to nine places, and multiplied along a chain of changes to 18. A count is
-  rounded once, at the end, and of two equal remainders the earlier area's is rounded up.
+  rounded once, at the end, and if remainders are equal to 18 places, the earlier area's goes up.
 - Any transfer of land ties two districts into a group, even if its weight is 0.
 - A rate has two places, and a half rounds up. A base of 0 gives a blank rate and a footnote.
 - Areas are in order of their lowest codes, and a group's id is made from that code.
