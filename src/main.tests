@@ -9,7 +9,7 @@ with scenarios
 // ## The fake services
 //
 // In 2016, Ash (A) and Birch (B) merge into Moor (M), and Cedar (C) splits into East and West. East
-// takes over the code A. The population for 2015 is published on the boundaries of 2016.
+// takes over the code A. Every year's population is published on the boundaries of 2016.
 
 shared type Services {}
 
@@ -34,7 +34,7 @@ fn figures_page(query: Map<Text, Text>) -> Text? {
       ("2015-01-01", `{"code":"A","count":10},{"code":"B","count":20},{"code":"C","count":7}`)
     ("homes", "2016") =>
       ("2016-01-01", `{"code":"M","count":40},{"code":"A","count":6},{"code":"W","withheld":true}`)
-    ("population", "2015" | "2016") =>
+    ("population", _) =>
       ("2016-01-01", `{"code":"M","count":4000},{"code":"A","count":600},{"code":"W","count":400}`)
     else => return none
   }
@@ -144,6 +144,14 @@ test "wrong options and missing settings are refused" {
   })
 }
 
+test "both services have to be named" {
+  variables: [Str] = ["STATISTICS_URL={peer_address("statistics")}"]
+  scenarios.run(main, autostart: false, settings: variables, () => {
+    expect run_command(both_years)
+      == CommandResult { exit_code: 2, stderr: "oldfigures: GEOGRAPHY_URL isn't set\n" }
+  })
+}
+
 test "a table that can't be saved is reported" {
   with_services(() => {
     expect run_command("{both_years} --out nowhere/new.csv").exit_code == 4
@@ -196,12 +204,63 @@ test "a call that fails is tried three times" {
   })
 }
 
+test "a call that stalls is given 30 seconds each time" {
+  with_services(() => {
+    set_peer_behavior("geography", Behavior { path: "/changes", response: :stall })
+    since = checkpoint()
+    expect refusal(3).contains("can't get the boundary changes")
+    calls = since.outgoing_calls("GET /changes")
+    expect calls.size == 3
+
+    // There's also a short pause before each new try.
+    for i in 1..calls.size { expect 30_000 <= calls[i].at - calls[i - 1].at < 33_000 }
+  })
+}
+
+test "four calls are made at once, and no more" {
+  with_services(() => {
+    set_peer_behavior("statistics", Behavior { delay: 10s })
+
+    since = checkpoint()
+    expect run_command("population --from 2011 --to 2016").exit_code == 0
+    calls = since.outgoing_calls("GET /figures")
+    expect calls.size == 12 and calls.count(call => call.at - calls[0].at < 10_000) == 4
+  })
+}
+
 test "a register that has lost its changes is caught by the lists of districts" {
   with_services(() => {
     set_peer_behavior("geography", Behavior { path: "/changes", body: `{"changes":[]}` })
     expect refusal(1)
       == "oldfigures: the register of boundary changes doesn't add up: "
         + "M is listed on 2016-01-01, but by the recorded changes it didn't exist then"
+  })
+}
+
+test "each contradiction in the changes is explained" {
+  with_services(() => {
+    (moves, reason) = each(
+      ("X M 1", "land leaves X on 2016-01-01, but no district had that code"),
+      ("C A 1", "A gains land on 2016-01-01, but the register doesn't say where its own land went"),
+      ("A M 0.5,A M 0.5", "the change from A to M on 2016-01-01 is listed twice"),
+      ("C A 0.5,C W 0.25", "the weights for C on 2016-01-01 add up to 0.75, not 1"),
+      ("A M 1,C A 0.6,C W 0.4", "B isn't listed on 2016-01-01, but no change has ended it"),
+    )
+    rows = moves.split(',').map(move => {
+      [from, to, weight] = move.words().list() else panic("a move has three words")
+      `{"date":"2016-01-01","from":"` + from + `","to":"` + to + `","weight":` + weight + "\}"
+    })
+
+    body = `{"changes":[` + rows.join(",") + "]\}"
+    set_peer_behavior("geography", Behavior { path: "/changes", body })
+    expect refusal(1) == "oldfigures: the register of boundary changes doesn't add up: {reason}"
+  })
+}
+
+test "a reply that can't be right is explained" {
+  with_services(() => {
+    set_peer_behavior("geography", Behavior { path: "/districts", body: `{"districts":[]}` })
+    expect refusal(3).ends_with("from the geography service: it lists none")
   })
 }
 
