@@ -1,27 +1,39 @@
-// Checks whole tables against a model that knows what the program can't: the plots of land that
-// the districts are made of, and how many homes were built on each.
+// Checks the whole command against a model that knows what the program can't: the plots of land
+// that the districts are made of, and how many homes were built on each. Fake services publish what
+// an agency would, so the program has to choose its own dates, and fetch its own register.
 import csv
+import server/scenarios {
+  CommandResult, FakeResponse, PeerRequest, Peers, peer_address, run_command,
+}
 import ./areas { Method }
-import ./figures { Figure, Release }
-import ./helpers { new_year }
-import ./register { Code, Fraction, Transfer, Weight }
-import ./report
+import ./main
+
+with scenarios
 
 // There are few codes, so that they're often reused.
 type Letter = a | b | c | d | e | f
 type Era = Int where 0 <= it <= 3  // which begins on 1 January of 2015 + it
+type Series = homes | people
 
-// A plot usually keeps its code from the era before.
-data Plot { first_code: Letter, moves: List<(Era, Letter)>, homes: u8, people: u8 }
+// A plot usually keeps its code from the era before. It has a number for each of three years.
+data Plot { first_code: Letter, moves: List<(Era, Letter)>, homes: [u8; 3], people: [u8; 3] }
+
+// How one year of a series is published: on which era's boundaries, and without whose figures.
+data Edition { era: Era, withheld: Letter? = none, left_out: Letter? = none }
+
+data Year { homes: Edition, people: Edition }
+type Years = List<Year> where 1 <= it.size <= 3
+
+const first_year = 2020
 
 data World {
   plots: [Plot; 6],
-  homes_era: Era,  // whose boundaries each series is published on
-  people_era: Era,
-  map_era: Era,
-  withheld: Letter?,  // whose homes are withheld
-  unweighted: Era?,   // whose changes have no weights
+  years: Years,
+  asked_era: Era?,   // which --map-date names
+  unweighted: Era?,  // whose changes have no weights
 }
+
+fn first_day(era: Int) -> Text { "{2015 + era}-01-01" }
 
 fn Plot.code(self, era: Int) -> Text {
   if era == 0 { return @first_code.name }
@@ -29,82 +41,192 @@ fn Plot.code(self, era: Int) -> Text {
   @code(era - 1)
 }
 
+fn amount(land: [Plot], series: Series, year: Int) -> Int {
+  land.sum(
+    plot => Int((if series is :homes { plot.homes } else { plot.people })[year - first_year])
+  )
+}
+
 fn World.codes(self, era: Int) -> List<Text> {
   Set.of(@plots.map(plot => plot.code(era))).keys().sorted()
 }
 
+fn World.district(self, era: Int, code: Str) -> List<Plot> {
+  @plots.filter(plot => plot.code(era) == code)
+}
+
 // The fraction of a district's plots that have the code `to` in the next era.
 fn World.weight(self, era: Int, from: Str, to: Str) -> F64 {
-  land = @plots.filter(plot => plot.code(era) == from)
+  land = @district(era, from)
   F64(land.count(plot => plot.code(era + 1) == to)) / F64(land.size)
 }
 
-// ## What the services would publish
+fn World.edition(self, series: Series, year: Int) -> Edition {
+  editions = @years[year - first_year]
+  if series is :homes { editions.homes } else { editions.people }
+}
 
-fn World.transfers(self) -> List<Transfer> {
-  var transfers = List<Transfer>()
+// ## What the services publish
+
+fn object(fields: [Text]) -> Text { "\{{fields.join(",")}\}" }
+fn text_field(name: Str, value: Str) -> Text { "\"{name}\":\"{value}\"" }
+fn list_field(name: Str, rows: [Text]) -> Text { "\"{name}\":[{rows.join(",")}]" }
+
+// Every district is renamed each year, so a name shows which date's list it came from.
+fn name_of(code: Str, era: Int) -> Text { "{code} of {2015 + era}" }
+
+fn districts_page(codes: [Text], era: Int) -> Text {
+  rows =
+    codes.map(code => object([text_field("code", code), text_field("name", name_of(code, era))]))
+  object([list_field("districts", rows)])
+}
+
+fn World.changes_page(self, after: Str, through: Str) -> Text {
+  var rows = List<Text>()
   for era in 0..3 {
+    date = first_day(era + 1)
+    if not after < date <= through { continue }
     for from in @codes(era) {
       if @plots.all(plot => (plot.code(era) == from) == (plot.code(era + 1) == from)) { continue }
       for to in @codes(era + 1).filter(code => @weight(era, from, code) > 0.0) {
-        share = Fraction.from_float(@weight(era, from, to), :half_even) else panic("it's finite")
-        weight: Weight? = if @unweighted == era { none } else { Weight(share) }
-        transfers.push(Transfer { date: new_year(2016 + era), from, to, weight })
+        var fields: List<Text> = [
+          text_field("date", date),
+          text_field("from", from),
+          text_field("to", to),
+        ]
+        if @unweighted != era { fields.push("\"weight\":{@weight(era, from, to)}") }
+        rows.push(object(fields))
       }
     }
   }
 
-  transfers.reversed()
+  object([list_field("changes", rows.reversed())])
 }
 
-fn World.release(self, series: Str, era: Int) -> Release {
-  var figures = Map<Code, Figure>()
-  for code in @codes(era) {
-    land = @plots.filter(plot => plot.code(era) == code)
-    count = land.sum(plot => Int(if series == "homes" { plot.homes } else { plot.people }))
-    is_withheld = series == "homes" and @withheld?.name == code
-    figures[code] = if is_withheld { :withheld } else { :published(count) }
+fn World.figures_page(self, series: Series, year: Int) -> Text {
+  edition = @edition(series, year)
+  var rows = List<Text>()
+  for code in @codes(edition.era) {
+    if edition.left_out?.name == code { continue }
+    figure = if edition.withheld?.name == code {
+      "\"withheld\":true"
+    } else {
+      "\"count\":{amount(@district(edition.era, code), series, year)}"
+    }
+
+    rows.push(object([text_field("code", code), figure]))
   }
 
-  Release { series, year: 2020, boundaries_on: new_year(2015 + era), figures }
+  object([text_field("boundaries_on", first_day(edition.era)), list_field("figures", rows)])
 }
 
-data Row { districts: Text, count: Int?, base: Int, rate: F64?, status: Text, footnote: Text? }
+// In the era `stray`, the list of districts has one that no change accounts for.
+shared type Agency { world: World, stray: Era? }
+
+Agency is Peers {
+  fn respond(edit self, request: PeerRequest) -> FakeResponse {
+    query = request.query
+    body = match (request.peer, request.route) {
+      ("statistics", ["GET", "figures"]) => {
+        series = Series.from_name(query["series"]) else panic("that's a series")
+        @world.figures_page(series, query["year"].to_int() else panic("that's a year"))
+      }
+      ("geography", ["GET", "districts"]) => {
+        era = [1, 2, 3].count(later => first_day(later) <= query["on"])
+        var codes = @world.codes(era)
+        if @stray == era { codes.push("z") }
+        districts_page(codes, era)
+      }
+      ("geography", ["GET", "changes"]) => @world.changes_page(query["after"], query["through"])
+      else => return FakeResponse { status: 404 }
+    }
+
+    FakeResponse { body }
+  }
+}
+
+fn World.run(self, flags: Str, stray: Era? = none) -> CommandResult {
+  var command = "homes --per people --from {first_year} --to {first_year + @years.size - 1} {flags}"
+  if @asked_era is some(era) { command.add(" --map-date {first_day(era)}") }
+
+  var result = CommandResult {}
+  with Peers = Agency { world: self, stray } {
+    variables: [Str] = [
+      "STATISTICS_URL={peer_address("statistics")}",
+      "GEOGRAPHY_URL={peer_address("geography")}",
+    ]
+    scenarios.run(main.main, autostart: false, settings: variables, () => {
+      result = run_command(command)
+    })
+  }
+
+  result
+}
+
+data Row {
+  name: Text,
+  districts: Text,
+  year: Int,
+  count: Int?,
+  base: Int?,
+  rate: F64?,
+  status: Text,
+  footnote: Text?,
+}
+
 Row is csv.Csv
 
-fn World.rows(self, method: Method) -> List<Row> {
-  var first = Set<Code>()
-  for code in @codes(0) { first.add(code) }
-  history = register.replay(new_year(2015), first, @transfers())
-  year = report.Year {
-    counts: @release("homes", @homes_era),
-    bases: @release("people", @people_era),
-  }
+fn Row.total(self, series: Series) -> Int? {
+  if series is :homes { @count } else { @base }
+}
 
-  style = report.Style { map_date: new_year(2015 + @map_era), method, scale: 1000 }
-  csv.decode<Row>(report.csv_table(history, [year], style), ',')
+fn World.rows(self, method: Method) -> List<Row> {
+  run = @run(if method is :estimate { "--estimate" } else { "" })
+  expect run.exit_code == 0 and run.stderr.ends_with("districts on {first_day(@map_era())}\n")
+  csv.decode<Row>(run.stdout, ',')
 }
 
 // ## What's true
 
-fn World.land_of(self, row: Row) -> List<Plot> {
-  @plots.filter(plot => row.districts.words().has(plot.code(@map_era)))
+fn World.year_numbers(self) -> List<Int> { List.filled_by(@years.size, i => first_year + i) }
+
+fn World.figure_eras(self) -> List<Int> {
+  @years.map(year => Int(year.homes.era)) + @years.map(year => Int(year.people.era))
 }
 
-fn World.is_withheld(self, plot: Plot) -> Bool { @withheld?.name == plot.code(@homes_era) }
+fn World.map_era(self) -> Int {
+  @asked_era else @figure_eras().max() else panic("there's a year")
+}
+
+// Changes before the first era that's used, or after the last, don't matter to the table.
+fn World.eras_that_matter(self) -> List<Int> {
+  used = @figure_eras() + [@map_era()]
+  [0, 1, 2, 3].filter(era => used.any(other => other <= era) and used.any(other => other >= era))
+}
+
+fn World.land_of(self, row: Row) -> List<Plot> {
+  @plots.filter(plot => row.districts.words().has(plot.code(@map_era())))
+}
+
+fn World.has_gap(self, land: [Plot], series: Series, year: Int) -> Bool {
+  edition = @edition(series, year)
+  land.any(
+    plot => [edition.withheld, edition.left_out].any(gap => gap?.name == plot.code(edition.era))
+  )
+}
 
 // Two plots can't be told apart if they were ever in the same district.
 fn World.groups(self) -> List<Text> {
+  eras = @eras_that_matter()
   var groups = List<Text>()
   for start in @plots {
     var land: List<Plot> = [start]
     for _ in @plots {
-      land = @plots.filter(
-        plot => land.any(other => [0, 1, 2, 3].any(era => plot.code(era) == other.code(era)))
-      )
+      land =
+        @plots.filter(plot => land.any(other => eras.any(era => plot.code(era) == other.code(era))))
     }
 
-    groups.push_unique(Set.of(land.map(plot => plot.code(@map_era))).keys().sorted().join(" "))
+    groups.push_unique(Set.of(land.map(plot => plot.code(@map_era()))).keys().sorted().join(" "))
   }
 
   groups.sorted()
@@ -126,63 +248,134 @@ fn World.reach(self, era: Int, from: Str, target: Str) -> F64 {
 
 // ## Tests
 
+// Each of the areas has to have a row for each year, in order, with its name on the map's date.
+fn World.expect_areas(self, rows: [Row], areas: [Text]) {
+  expect rows.map(row => (row.districts, row.year))
+    == areas.flat_map(area => @year_numbers().map(year => (area, year)))
+  for row in rows {
+    expect row.name.starts_with(name_of(row.districts.cut(' ').0, @map_era()))
+  }
+}
+
+fn expect_own_rate(row: Row) {
+  if row.count is some(count) and row.base is some(base) and base > 0 {
+    expect row.rate is some(rate) and (rate - F64(count) * 1000.0 / F64(base)).abs() < 0.005001
+  } else {
+    expect row.rate is none
+  }
+}
+
 test "groups are the smallest comparable ones, and have the true counts" (world: World) {
   rows = world.rows(:group)
-  expect rows.map(row => row.districts) == world.groups()
+  world.expect_areas(rows, world.groups())
   for row in rows {
     land = world.land_of(row)
-    expect row.base == land.sum(plot => Int(plot.people))
-    if land.any(plot => world.is_withheld(plot)) {
-      expect row.status == "incomplete" and row.count is none and row.rate is none
-    } else {
-      expect row.status == "exact" and row.count == land.sum(plot => Int(plot.homes))
+    for series in Series.all {
+      if world.has_gap(land, series, row.year) {
+        expect row.total(series) is none
+      } else {
+        expect row.total(series) == amount(land, series, row.year)
+      }
     }
+
+    expect row.status == if row.count is none or row.base is none { "incomplete" } else { "exact" }
+    expect_own_rate(row)
   }
 }
 
 test "estimates cover the map and add up, and what isn't marked is true" (world: World) {
   rows = world.rows(:estimate)
-  expect rows.flat_map(row => row.districts.words().map(code => Text(code))).sorted()
-    == world.codes(world.map_era)
-  expect rows.sum(row => row.base) == world.plots.sum(plot => Int(plot.people))
+  areas = rows.filter(row => row.year == first_year).map(row => row.districts)
+  world.expect_areas(rows, areas)
+  expect areas.flat_map(area => area.words().map(code => Text(code))).sorted()
+    == world.codes(world.map_era())
+
+  for year in world.year_numbers() {
+    for series in Series.all.filter(series => not world.has_gap(world.plots, series, year)) {
+      totals = rows.filter(row => row.year == year).filter_map(row => row.total(series))
+      expect totals.size == areas.size and totals.sum() == amount(world.plots, series, year)
+    }
+  }
+
   for row in rows {
     land = world.land_of(row)
-    if land.any(plot => world.is_withheld(plot)) {
-      expect row.status == "incomplete" and row.count is none
+    for series in Series.all {
+      if world.has_gap(land, series, row.year) { expect row.total(series) is none }
+      if row.status == "exact" { expect row.total(series) == amount(land, series, row.year) }
     }
 
-    if row.status == "exact" {
-      expect row.count == land.sum(plot => Int(plot.homes))
-      expect row.base == land.sum(plot => Int(plot.people))
-    } else {
-      expect row.footnote is not none
-    }
-
-    if row.count is some(count) and row.base > 0 {
-      expect row.rate is some(rate)
-        and (rate - F64(count) * 1000.0 / F64(row.base)).abs() < 0.005001
-    } else {
-      expect row.rate is none
-    }
+    expect (row.status == "incomplete") == (row.count is none or row.base is none)
+    expect row.status == "exact" or row.footnote is not none
+    expect_own_rate(row)
   }
 }
 
 test "each source adds less than one to an estimate's rounding" (any_world: World) {
-  world = World { ..any_world, map_era: 3, unweighted: none }
+  world = World { ..any_world, asked_era: 3, unweighted: none }
   rows = world.rows(:estimate)
-  expect rows.map(row => row.districts) == world.codes(3)
+  world.expect_areas(rows, world.codes(3))
   for row in rows {
-    var low = 0.0, high = 0.0
-    for code in world.codes(world.people_era) {
-      land = world.plots.filter(plot => plot.code(world.people_era) == code)
-      people = F64(land.sum(plot => Int(plot.people)))
-      share = people * world.reach(world.people_era, code, row.districts)
+    var has_split_source = false
+    for series in Series.all {
+      era = world.edition(series, row.year).era
+      var low = 0.0, high = 0.0, has_gap = false
+      for code in world.codes(era) {
+        reach = world.reach(era, code, row.districts)
+        if reach == 0.0 { continue }
+        land = world.district(era, code)
+        if world.has_gap(land, series, row.year) { has_gap = true }
 
-      // Published weights have nine places, so a share that's nearly whole is taken to be whole.
-      low += (share + 0.0001).floor()
-      high += (share - 0.0001).ceil()
+        // Published weights have nine places, so a share that's nearly whole is taken to be whole.
+        if reach < 0.9999 { has_split_source = true }
+        share = F64(amount(land, series, row.year)) * reach
+        low += (share + 0.0001).floor()
+        high += (share - 0.0001).ceil()
+      }
+
+      expect (row.total(series) is none) == has_gap
+      if row.total(series) is some(total) { expect low <= F64(total) <= high }
     }
 
-    expect low <= F64(row.base) <= high
+    if row.status != "incomplete" { expect (row.status == "estimated") == has_split_source }
   }
+}
+
+// ## The choice of dates
+
+// Nothing changes but the districts' names, and the homes of `a` are always withheld.
+fn quiet_world(eras: [(Era, Era)], asked_era: Era?) -> World {
+  plot = Plot { first_code: :a, moves: [], homes: [1; 3], people: [9; 3] }
+  years = eras.map(((homes, people)) => Year {
+    homes: Edition { era: homes, withheld: :a },
+    people: Edition { era: people },
+  })
+
+  World { plots: [plot; 6], years, asked_era, unweighted: none }
+}
+
+test "the list of districts is checked on every date that's used, and no other" {
+  asked_era = Era.of(each(-1..4))  // This is none for -1.
+  world = quiet_world(each([(0, 3), (2, 1)], [(3, 1), (0, 0)], [(1, 2), (1, 1)]), asked_era)
+  stray = Era(each(0..4))
+  run = world.run("", stray)
+  if world.figure_eras().has(stray) or asked_era == stray {
+    expect run.exit_code == 1 and run.stdout == "" and run.stderr.contains("doesn't add up: z is")
+  } else {
+    expect run == world.run("") and run.exit_code == 0
+  }
+}
+
+test "a district that was renamed has its name of the map's date" {
+  era = Era(each(0..4))
+  for row in quiet_world([(0, 2), (2, 0)], era).rows(each(Method.all)) {
+    expect row.name == name_of("a", era)
+    expect row.footnote == "The homes figure was withheld for {name_of("a", era)} (a)."
+  }
+}
+
+test "a district that isn't on the map has the last name that was fetched" {
+  quiet = quiet_world([(1, 0)], 3)
+  plot = Plot { ..quiet.plots[0], moves: [(3, :b)] }
+  expect World { ..quiet, plots: [plot; 6] }.rows(:group).map(row => row.footnote)
+    == ["The homes figure was withheld for a of 2016 (a)."]
 }
