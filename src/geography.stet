@@ -38,6 +38,10 @@ fn rounded(weight: PublishedWeight) -> Weight {
 
 // Returns the transfers that turn the boundaries of `after` into those of `through`.
 pub fn Geography.transfers(self, after: Date, through: Date) -> List<Transfer> {
+  claim if succeeds {
+    every transfer in result { after < transfer.date <= through }
+  }
+
   path: Url = "/changes?after={after}&through={through}"
   var transfers = List<Transfer>()
   for page in service.all_pages<ChangePage>(@api, path, page => page.next) {
