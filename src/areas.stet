@@ -2,7 +2,7 @@
 import decimal
 import graph
 import time { Date }
-import ./register { District, Link, Register }
+import ./register { District, Link, Register, has_ended_by }
 
 // The map's districts that have to be shown together. They're positions in the register, in order
 // of their codes.
@@ -13,48 +13,219 @@ pub data Share { area: Size, parts: Int }
 
 // `shares` has an entry for each district in the register, past or present. A district with a
 // single share lies wholly in that area.
-pub data Layout { areas: List<Area>, shares: List<List<Share>> }
+pub type Layout { pub readonly areas: List<Area>, pub readonly shares: List<List<Share>> }
+  claim every shares in @shares { divides_land(shares, @areas.size) }
+
+// The shares add up to the whole district, and are for different areas, in order.
+pub spec fn divides_land(shares: [Share], area_count: Int) -> Bool {
+  shares.sum(share => share.parts) == all_parts
+    and (every share in shares { share.area < area_count and share.parts >= 0 })
+    and every j in 0..shares.size {
+      every i in 0..j { shares[i].area < shares[j].area }
+    }
+}
+
+pub spec fn reaches(shares: [Share], area: Int) -> Bool {
+  any share in shares { share.area == area }
+}
 
 // What to do about a district that was split: group its pieces, or estimate their shares.
 pub type Method = group | estimate
 
 // Weights are multiplied along a chain of changes at this precision, so that a count is only
 // rounded once, however many changes it goes through.
-const all_parts = 1_000_000_000_000_000_000
+pub const all_parts = 1_000_000_000_000_000_000
+
+// Without estimates, no district may be shared out. With them, one may be if it has ended by the
+// map's date, and no weight has to be guessed.
+spec fn may_share_out(district: District, map_date: Date, method: Method) -> Bool {
+  method is :estimate
+    and has_ended_by(district, map_date)
+    and (district.links.size == 1 or every link in district.links { link.weight is not none })
+}
+
+// Any way to make the figures comparable. A district is either in a group, along with all that its
+// land went to, or is in none because it's shared out.
+spec fn is_comparable(
+  groups: [Size?],
+  districts: [District],
+  map_date: Date,
+  method: Method,
+) -> Bool {
+  groups.size == districts.size and every id, district in districts {
+    if groups[id] is none {
+      may_share_out(district, map_date, method)
+    } else {
+      every link in district.links { link.to < groups.size and groups[link.to] == groups[id] }
+    }
+  }
+}
+
+// A district's land is in the areas of its successors, and in no others.
+spec fn follows_links(own: [Share], links: [Link], shares: [List<Share>]) -> Bool {
+  (every link in links {
+    link.to < shares.size and every share in shares[link.to] { reaches(own, share.area) }
+  })
+    and every share in own {
+      any link in links {
+        link.to < shares.size and reaches(shares[link.to], share.area)
+      }
+    }
+}
 
 // Lays out the smallest comparable areas, on the districts of `map_date`.
 pub fn lay_out(register: Register, map_date: Date, method: Method) -> Layout {
-  // **The same land.** Unless estimates are asked for, every district lies wholly in one area, and
-  // no land ever passes from one area to another.
-  claim if method is :group {
-    every id, district in register.districts {
+  claim result.shares.size == register.districts.size
+
+  // **The same land.** A district that can't be shared out, as none can unless estimates are asked
+  // for, lies wholly in one area, and so does all that its land went to.
+  claim every id, district in register.districts {
+    if not may_share_out(district, map_date, method) {
       result.shares[id].size == 1
         and every link in district.links { result.shares[link.to] == result.shares[id] }
     }
   }
 
-  is_whole = kept_whole(register, map_date, method)
-  groups = smallest_groups(register.districts.size, ties_of(register, is_whole))
+  claim every id, district in register.districts {
+    if district.end is not none {
+      follows_links(result.shares[id], district.links, result.shares)
+    }
+  }
 
-  var areas = List<Area>(), area_of_group = Map<Size, Size>()
-  for id in register.codes_on(map_date).values().sorted_by(id => register.districts[id].code) {
-    area = area_of_group.get_or_insert(groups[id], areas.size)
-    if area == areas.size { areas.push(Area { districts: [] }) }
-    areas[area].districts.push(id)
+  // **The map.** The areas list the districts of its date and no others, each where its land is.
+  claim every id, district in register.districts {
+    if district.exists_on(map_date) {
+      result.areas[result.shares[id][0].area].districts.count_of(id) == 1
+    }
+  }
+
+  claim every a, area in result.areas {
+    area.districts.size > 0 and every id in area.districts {
+      id < register.districts.size
+        and register.districts[id].exists_on(map_date)
+        and result.shares[id].size == 1
+        and result.shares[id][0].area == a
+    }
+  }
+
+  // **Smallest.** Districts only share an area if there's no way to keep them apart.
+  claim every other: List<Size?> {
+    if is_comparable(other, register.districts, map_date, method) {
+      every area in result.areas {
+        every id in area.districts { other[id] == other[area.districts[0]] }
+      }
+    }
+  }
+
+  is_whole = kept_whole(register, map_date, method)
+  ties = ties_of(register, is_whole)
+  groups = smallest_groups(register.districts.size, ties)
+  (areas, area_of_group) = gather(on_map(register, map_date), groups)
+
+  prove every other: List<Size?> {
+    if is_comparable(other, register.districts, map_date, method) {
+      every a in 0..groups.size {
+        every b in 0..groups.size {
+          if is_whole[a] and is_whole[b] and groups[a] == groups[b] { other[a] == other[b] }
+        }
+      }
+    }
+  } by {
+    spec numbers = other.map(group => group else 0)
+    prove keeps_ties(numbers, ties)
   }
 
   // Going backward, a district's successors have their shares before it needs them.
   var shares = List.filled(register.districts.size, List<Share>())
   for id in reverse 0..register.districts.size {
+    invariant shares.size == register.districts.size
+    invariant every done in id..shares.size { divides_land(shares[done], areas.size) }
+    invariant every done in id..shares.size {
+      if is_whole[done] {
+        shares[done].size == 1
+          and area_of_group.get(groups[done]) == shares[done][0].area
+          and shares[done][0].parts == all_parts
+      }
+    }
+
+    invariant every done in id..shares.size {
+      if not is_whole[done] {
+        follows_links(shares[done], register.districts[done].links, shares)
+      }
+    }
+
     shares[id] = if is_whole[id] {
       area = area_of_group.get(groups[id]) else panic("all land is on the map")
       [Share { area, parts: all_parts }]
     } else {
-      inherited_shares(register.districts[id].links, shares)
+      inherited_shares(register.districts[id].links, shares, proof_only(areas.size))
     }
   }
 
   Layout { areas, shares }
+}
+
+// Returns the districts of a date, in order of their codes.
+fn on_map(register: Register, date: Date) -> List<Size> {
+  claim every id in result {
+    id < register.districts.size and register.districts[id].exists_on(date)
+  }
+
+  claim every id, district in register.districts {
+    if district.exists_on(date) { result.has(id) }
+  }
+
+  claim every j in 0..result.size {
+    every i in 0..j { result[i] != result[j] }
+  }
+
+  register.codes_on(date).values().sorted_by(id => register.districts[id].code)
+}
+
+// Makes an area of each group's districts. Also returns the position of each group's area.
+fn gather(ids: [Size], groups: [Size]) -> (List<Area>, Map<Size, Size>) {
+  proved require every id in ids { id < groups.size }
+  proved require every j in 0..ids.size {
+    every i in 0..j { ids[i] != ids[j] }
+  }
+
+  claim is_gathered(ids, groups, result.0, result.1)
+
+  var areas = List<Area>(), area_of_group = Map<Size, Size>()
+  for at, id in ids {
+    invariant is_gathered(ids[..at], groups, areas, area_of_group)
+
+    prove not ids[..at].has(id)
+    area = area_of_group.get_or_insert(groups[id], areas.size)
+    if area == areas.size { areas.push(Area { districts: [] }) }
+    prove not areas[area].districts.has(id)
+    areas[area].districts.push(id)
+  }
+
+  (areas, area_of_group)
+}
+
+spec fn is_gathered(
+  ids: [Size],
+  groups: [Size],
+  areas: [Area],
+  area_of_group: Map<Size, Size>,
+) -> Bool {
+  (every group, area in area_of_group {
+    area < areas.size
+      and every other, its_area in area_of_group { other == group or its_area != area }
+  })
+    and (every id in ids {
+      id < groups.size
+        and area_of_group.get(groups[id]) is some(a)
+        and a < areas.size
+        and areas[a].districts.count_of(id) == 1
+    })
+    and every a, area in areas {
+      area.districts.size > 0 and every id in area.districts {
+        ids.has(id) and id < groups.size and area_of_group.get(groups[id]) == a
+      }
+    }
 }
 
 // Whether a district's figures can be passed on to its successors. Weights only lead forward in
@@ -68,14 +239,46 @@ fn can_be_shared_out(district: District, map_date: Date) -> Bool {
 // Says which districts have to lie wholly in one area. If one does, so do all its successors.
 fn kept_whole(register: Register, map_date: Date, method: Method) -> List<Bool> {
   claim result.size == register.districts.size
-  claim if method is :group {
-    every is_whole in result { is_whole }
+  claim every id, district in register.districts {
+    if result[id] {
+      every link in district.links { result[link.to] }
+    } else {
+      may_share_out(district, map_date, method)
+    }
+  }
+
+  // No district is kept whole unless it has to be.
+  claim every other: List<Size?> {
+    if is_comparable(other, register.districts, map_date, method) {
+      every id in 0..result.size {
+        if result[id] { other[id] is not none }
+      }
+    }
   }
 
   var is_whole = register.districts.map(
     district => method is :group or not can_be_shared_out(district, map_date)
   )
   for id, district in register.districts {
+    invariant is_whole.size == register.districts.size
+    invariant every k in 0..is_whole.size {
+      is_whole[k] or may_share_out(register.districts[k], map_date, method)
+    }
+
+    invariant every k in 0..id {
+      if is_whole[k] {
+        every link in register.districts[k].links { is_whole[link.to] }
+      }
+    }
+
+    invariant every other: List<Size?> {
+      if is_comparable(other, register.districts, map_date, method) {
+        every k in 0..is_whole.size {
+          if is_whole[k] { other[k] is not none }
+        }
+      }
+    }
+
     if not is_whole[id] { continue }
     for link in district.links { is_whole[link.to] = true }
   }
@@ -83,16 +286,58 @@ fn kept_whole(register: Register, map_date: Date, method: Method) -> List<Bool> 
   is_whole
 }
 
-fn inherited_shares(links: [Link], shares: [List<Share>]) -> List<Share> {
+fn inherited_shares(
+  links: [Link],
+  shares: [List<Share>],
+  area_count: ProofOnly<Int>,
+) -> List<Share> {
+  proved require every link in links {
+    link.to < shares.size and divides_land(shares[link.to], area_count)
+  }
+
+  claim divides_land(result, area_count)
+  claim follows_links(result, links, shares)
+
   if links is [only] { return shares[only.to] }
 
   weights = links.map(link => (link.weight else panic("it can be shared out")).units)
   pieces = decimal.split_by_weights(all_parts, weights) else panic("the weights add up to about 1")
   var by_area = Map<Size, Int>()
   for i, link in links {
-    for j, parts in share_out(pieces[i], shares[link.to]) {
-      by_area.get_or_insert(shares[link.to][j].area, 0) += parts
+    invariant by_area.values().sum() == pieces[..i].sum()
+    invariant every area, parts in by_area {
+      parts >= 0 and area < area_count and any done in links[..i] { reaches(shares[done.to], area) }
     }
+
+    invariant every done in links[..i] {
+      every share in shares[done.to] { by_area.has(share.area) }
+    }
+
+    pass_on(edit by_area, pieces[i], shares[link.to])
+  }
+
+  in_order(by_area)
+}
+
+// Adds a piece of a district to the areas that share the successor it went to.
+fn pass_on(edit by_area: Map<Size, Int>, piece: Int, shares: [Share]) {
+  proved require piece >= 0
+  proved require every _, parts in by_area { parts >= 0 }
+  claim every _, parts in by_area { parts >= 0 }
+  claim by_area.values().sum() == (old by_area).values().sum() + piece
+  claim every area: Size {
+    by_area.has(area) == ((old by_area).has(area) or reaches(shares, area))
+  }
+
+  for j, parts in share_out(piece, shares) { by_area.get_or_insert(shares[j].area, 0) += parts }
+}
+
+fn in_order(by_area: Map<Size, Int>) -> List<Share> {
+  claim result.sum(share => share.parts) == by_area.values().sum()
+  claim every share in result { by_area.get(share.area) == share.parts }
+  claim every area, _ in by_area { reaches(result, area) }
+  claim every j in 0..result.size {
+    every i in 0..j { result[i].area < result[j].area }
   }
 
   by_area.map((area, parts) => Share { area, parts }).sorted_by(share => share.area)
@@ -101,6 +346,9 @@ fn inherited_shares(links: [Link], shares: [List<Share>]) -> List<Share> {
 // Splits an amount into a whole number for each share, by the largest remainder method.
 pub fn share_out(amount: Int, shares: [Share]) -> List<Int> {
   claim result.size == shares.size and result.sum() == amount
+  claim if amount >= 0 {
+    every piece in result { piece >= 0 }
+  }
 
   // Each piece is less than one away from its exact share.
   claim every i in 0..shares.size {
@@ -120,6 +368,12 @@ fn ties_of(register: Register, is_whole: [Bool]) -> List<Tie> {
     if is_whole[from] {
       every link in district.links { result.has(Tie { from, to: link.to }) }
     }
+  }
+
+  claim every tie in result {
+    tie.from < register.districts.size
+      and is_whole[tie.from]
+      and any link in register.districts[tie.from].links { link.to == tie.to }
   }
 
   var ties = List<Tie>()
