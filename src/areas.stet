@@ -4,6 +4,8 @@ import graph
 import time { Date }
 import ./register { District, Link, Register, has_ended_by }
 
+part proofs/areas
+
 // The map's districts that have to be shown together. They're positions in the register, in order
 // of their codes.
 pub data Area { districts: List<Size> }
@@ -14,19 +16,28 @@ pub data Share { area: Size, parts: Int }
 // `shares` has an entry for each district in the register, past or present. A district with a
 // single share lies wholly in that area.
 pub type Layout { pub readonly areas: List<Area>, pub readonly shares: List<List<Share>> }
-  claim every shares in @shares { divides_land(shares, @areas.size) }
+  claim every shares in @shares { divides_land(shares) and is_among(shares, @areas.size) }
 
 // The shares add up to the whole district, and are for different areas, in order.
-pub spec fn divides_land(shares: [Share], area_count: Int) -> Bool {
+pub spec fn divides_land(shares: [Share]) -> Bool {
   shares.sum(share => share.parts) == all_parts
-    and (every share in shares { share.area < area_count and share.parts >= 0 })
+    and (every share in shares { share.parts >= 0 })
     and every j in 0..shares.size {
       every i in 0..j { shares[i].area < shares[j].area }
     }
 }
 
+pub spec fn is_among(shares: [Share], area_count: Int) -> Bool {
+  every share in shares { share.area < area_count }
+}
+
 pub spec fn reaches(shares: [Share], area: Int) -> Bool {
   any share in shares { share.area == area }
+}
+
+// How much of a district is in an area, out of `all_parts`.
+pub spec fn parts_in(shares: [Share], area: Int) -> Int {
+  if shares.find_where(share => share.area == area) is some(at) { shares[at].parts } else { 0 }
 }
 
 // What to do about a district that was split: group its pieces, or estimate their shares.
@@ -73,6 +84,25 @@ spec fn follows_links(own: [Share], links: [Link], shares: [List<Share>]) -> Boo
     }
 }
 
+spec fn weight_of(link: Link) -> Int {
+  if link.weight is some(weight) { weight.units } else { 0 }
+}
+
+spec fn weighted_parts(links: [Link], shares: [List<Share>], area: Int) -> Int {
+  links.sum(link => weight_of(link) * parts_in(shares.get(link.to) else [], area))
+}
+
+// An area's share of a district is the average of its shares of the successors, by their weights.
+// Rounding may move it by two parts in `all_parts` for each successor.
+spec fn follows_weights(own: [Share], links: [Link], shares: [List<Share>]) -> Bool {
+  total = links.sum(weight_of)
+  total > 0 and every share in own {
+    -2 * links.size * total
+      <= share.parts * total - weighted_parts(links, shares, share.area)
+      <= 2 * links.size * total
+  }
+}
+
 // Lays out the smallest comparable areas, on the districts of `map_date`.
 pub fn lay_out(register: Register, map_date: Date, method: Method) -> Layout {
   claim result.shares.size == register.districts.size
@@ -89,6 +119,17 @@ pub fn lay_out(register: Register, map_date: Date, method: Method) -> Layout {
   claim every id, district in register.districts {
     if district.end is not none {
       follows_links(result.shares[id], district.links, result.shares)
+    }
+  }
+
+  // **By the weights.** A district that's in several areas is divided as its successors are.
+  claim every id, district in register.districts {
+    if result.shares[id].size > 1 {
+      if district.links is [only] {
+        result.shares[id] == result.shares[only.to]
+      } else {
+        follows_weights(result.shares[id], district.links, result.shares)
+      }
     }
   }
 
@@ -139,7 +180,10 @@ pub fn lay_out(register: Register, map_date: Date, method: Method) -> Layout {
   var shares = List.filled(register.districts.size, List<Share>())
   for id in reverse 0..register.districts.size {
     invariant shares.size == register.districts.size
-    invariant every done in id..shares.size { divides_land(shares[done], areas.size) }
+    invariant every done in id..shares.size {
+      divides_land(shares[done]) and is_among(shares[done], areas.size)
+    }
+
     invariant every done in id..shares.size {
       if is_whole[done] {
         shares[done].size == 1
@@ -154,11 +198,31 @@ pub fn lay_out(register: Register, map_date: Date, method: Method) -> Layout {
       }
     }
 
+    invariant every done in id..shares.size {
+      if not is_whole[done] {
+        links = register.districts[done].links
+        if links is [only] {
+          shares[done] == shares[only.to]
+        } else {
+          follows_weights(shares[done], links, shares)
+        }
+      }
+    }
+
+    spec later = shares
     shares[id] = if is_whole[id] {
       area = area_of_group.get(groups[id]) else panic("all land is on the map")
       [Share { area, parts: all_parts }]
     } else {
-      inherited_shares(register.districts[id].links, shares, proof_only(areas.size))
+      inherited_shares(register.districts[id].links, shares)
+    }
+
+    prove every done in id..shares.size {
+      if follows_weights(shares[done], register.districts[done].links, later) {
+        follows_weights(shares[done], register.districts[done].links, shares)
+      }
+    } by {
+      only_successors_matter(shares[done], register.districts[done].links, later, shares)
     }
   }
 
@@ -203,29 +267,6 @@ fn gather(ids: [Size], groups: [Size]) -> (List<Area>, Map<Size, Size>) {
   }
 
   (areas, area_of_group)
-}
-
-spec fn is_gathered(
-  ids: [Size],
-  groups: [Size],
-  areas: [Area],
-  area_of_group: Map<Size, Size>,
-) -> Bool {
-  (every group, area in area_of_group {
-    area < areas.size
-      and every other, its_area in area_of_group { other == group or its_area != area }
-  })
-    and (every id in ids {
-      id < groups.size
-        and area_of_group.get(groups[id]) is some(a)
-        and a < areas.size
-        and areas[a].districts.count_of(id) == 1
-    })
-    and every a, area in areas {
-      area.districts.size > 0 and every id in area.districts {
-        ids.has(id) and id < groups.size and area_of_group.get(groups[id]) == a
-      }
-    }
 }
 
 // Whether a district's figures can be passed on to its successors. Weights only lead forward in
@@ -286,34 +327,63 @@ fn kept_whole(register: Register, map_date: Date, method: Method) -> List<Bool> 
   is_whole
 }
 
-fn inherited_shares(
-  links: [Link],
-  shares: [List<Share>],
-  area_count: ProofOnly<Int>,
-) -> List<Share> {
-  proved require every link in links {
-    link.to < shares.size and divides_land(shares[link.to], area_count)
-  }
+fn inherited_shares(links: [Link], shares: [List<Share>]) -> List<Share> {
+  proved require every link in links { link.to < shares.size and divides_land(shares[link.to]) }
 
-  claim divides_land(result, area_count)
+  claim divides_land(result)
   claim follows_links(result, links, shares)
+  claim if links is [only] {
+    result == shares[only.to]
+  } else {
+    follows_weights(result, links, shares)
+  }
 
   if links is [only] { return shares[only.to] }
 
   weights = links.map(link => (link.weight else panic("it can be shared out")).units)
   pieces = decimal.split_by_weights(all_parts, weights) else panic("the weights add up to about 1")
+  spec total = weights.sum()
+  prove total == links.sum(weight_of)
   var by_area = Map<Size, Int>()
   for i, link in links {
     invariant by_area.values().sum() == pieces[..i].sum()
     invariant every area, parts in by_area {
-      parts >= 0 and area < area_count and any done in links[..i] { reaches(shares[done.to], area) }
+      parts >= 0 and any done in links[..i] { reaches(shares[done.to], area) }
     }
 
     invariant every done in links[..i] {
       every share in shares[done.to] { by_area.has(share.area) }
     }
 
+    invariant every area: Size {
+      -2 * i * total
+        <= (by_area.get(area) else 0) * total - weighted_parts(links[..i], shares, area)
+        <= 2 * i * total
+    }
+
+    spec earlier = by_area
     pass_on(edit by_area, pieces[i], shares[link.to])
+    prove every area: Size {
+      -2 * total
+        <= ((by_area.get(area) else 0) - (earlier.get(area) else 0)) * total
+          - weight_of(link) * parts_in(shares[link.to], area)
+        <= 2 * total
+    } by {
+      parts_are_bounded(shares[link.to], area)
+      two_roundings(
+        (by_area.get(area) else 0) - (earlier.get(area) else 0),
+        pieces[i],
+        parts_in(shares[link.to], area),
+        weight_of(link),
+        total,
+      )
+    }
+
+    prove every area: Size {
+      weighted_parts(links[..i + 1], shares, area)
+        == weighted_parts(links[..i], shares, area)
+          + weight_of(link) * parts_in(shares[link.to], area)
+    }
   }
 
   in_order(by_area)
@@ -321,7 +391,7 @@ fn inherited_shares(
 
 // Adds a piece of a district to the areas that share the successor it went to.
 fn pass_on(edit by_area: Map<Size, Int>, piece: Int, shares: [Share]) {
-  proved require piece >= 0
+  proved require piece >= 0 and divides_land(shares)
   proved require every _, parts in by_area { parts >= 0 }
   claim every _, parts in by_area { parts >= 0 }
   claim by_area.values().sum() == (old by_area).values().sum() + piece
@@ -329,7 +399,25 @@ fn pass_on(edit by_area: Map<Size, Int>, piece: Int, shares: [Share]) {
     by_area.has(area) == ((old by_area).has(area) or reaches(shares, area))
   }
 
-  for j, parts in share_out(piece, shares) { by_area.get_or_insert(shares[j].area, 0) += parts }
+  claim every area: Size {
+    -all_parts
+      < ((by_area.get(area) else 0) - ((old by_area).get(area) else 0)) * all_parts
+        - piece * parts_in(shares, area)
+      < all_parts
+  }
+
+  pieces = share_out(piece, shares)
+  for j, parts in pieces {
+    invariant every k in 0..j {
+      by_area.get(shares[k].area) == ((old by_area).get(shares[k].area) else 0) + pieces[k]
+    }
+
+    invariant every area: Size {
+      reaches(shares[..j], area) or by_area.get(area) == (old by_area).get(area)
+    }
+
+    by_area.get_or_insert(shares[j].area, 0) += parts
+  }
 }
 
 fn in_order(by_area: Map<Size, Int>) -> List<Share> {
@@ -352,7 +440,7 @@ pub fn share_out(amount: Int, shares: [Share]) -> List<Int> {
 
   // Each piece is less than one away from its exact share.
   claim every i in 0..shares.size {
-    whole = shares.map(share => share.parts).sum()
+    whole = shares.sum(share => share.parts)
     -whole < result[i] * whole - amount * shares[i].parts < whole
   }
 
