@@ -1,5 +1,5 @@
 // Adds up figures into areas, and works out rates from the totals.
-import ./areas { Layout, Share }
+import ./areas { Layout, Share, all_parts, divides_land, parts_in, reaches }
 import ./figures { Source, published_amount }
 
 // `known` adds up the published parts, so it's only the area's count if there are no `gaps`.
@@ -38,17 +38,111 @@ spec fn has_no_estimates(totals: [Total]) -> Bool {
   every total in totals { total.estimated_from.is_empty() }
 }
 
+spec fn shares_of(layout: Layout, source: Source) -> [Share] {
+  layout.shares.get(source.district) else []
+}
+
+spec fn leaves_gap(source: Source, shares: [Share], area: Int) -> Bool {
+  source.figure is not :published(_) and reaches(shares, area)
+}
+
+spec fn gives_count(source: Source, shares: [Share], area: Int) -> Bool {
+  source.figure is :published(_) and reaches(shares, area)
+}
+
+spec fn gives_estimate(source: Source, shares: [Share], area: Int) -> Bool {
+  gives_count(source, shares, area) and shares.size > 1
+}
+
+// An area's unrounded part of a count, times `all_parts`.
+spec fn exact_part(source: Source, shares: [Share], area: Int) -> Int {
+  published_amount(source.figure) * parts_in(shares, area)
+}
+
+// The area's total is made of the figures for its own land. Whole districts count exactly, and
+// each share of a split one is off by less than one.
+pub spec fn is_total_of(total: Total, layout: Layout, sources: [Source], area: Int) -> Bool {
+  exact = sources.sum(source => exact_part(source, shares_of(layout, source), area))
+  estimates = sources.filter(source => gives_estimate(source, shares_of(layout, source), area))
+  rounding = estimates.size * (all_parts - 1)
+  total.known >= 0
+    and -rounding <= total.known * all_parts - exact <= rounding
+    and total.estimated_from == estimates.map(source => source.district)
+    and total.gaps == sources.filter(source => leaves_gap(source, shares_of(layout, source), area))
+    and total.has_published_part
+      == (sources.count(source => gives_count(source, shares_of(layout, source), area)) > 0)
+}
+
+// What `is_total_of` says of all the sources, for just one more.
+spec fn has_added(before: Total, after: Total, source: Source, shares: [Share], area: Int) -> Bool {
+  is_estimate = gives_estimate(source, shares, area)
+  rounding = if is_estimate { all_parts - 1 } else { 0 }
+  after.known >= before.known
+    and -rounding
+      <= (after.known - before.known) * all_parts - exact_part(source, shares, area)
+      <= rounding
+    and after.estimated_from
+      == (if is_estimate {
+        before.estimated_from + [source.district]
+      } else {
+        before.estimated_from
+      })
+    and after.gaps
+      == (if leaves_gap(source, shares, area) { before.gaps + [source] } else { before.gaps })
+    and after.has_published_part == (before.has_published_part or gives_count(source, shares, area))
+}
+
 // Adds one district's figure to the areas that share its land.
 fn add_source(edit totals: List<Total>, source: Source, shares: [Share]) {
+  proved require divides_land(shares)
+  claim totals.size == (old totals).size
+  claim every area, total in totals { has_added((old totals)[area], total, source, shares, area) }
   claim is_marked(totals, source, shares) and keeps_marks(old totals, totals)
   claim if shares.size == 1 and has_no_estimates(old totals) { has_no_estimates(totals) }
 
   :published(count) = source.figure else {
-    for share in shares { totals[share.area].gaps.push(source) }
+    for i, share in shares {
+      invariant totals.size == (old totals).size
+      invariant every k in 0..i {
+        shares[k].area < totals.size
+          and has_added(
+            (old totals)[shares[k].area],
+            totals[shares[k].area],
+            source,
+            shares,
+            shares[k].area,
+          )
+      }
+
+      invariant every area, total in totals {
+        reaches(shares[..i], area) or total == (old totals)[area]
+      }
+
+      totals[share.area].gaps.push(source)
+    }
+
     return
   }
 
   for i, piece in areas.share_out(count, shares) {
+    invariant totals.size == (old totals).size
+    invariant every k in 0..i {
+      shares[k].area < totals.size
+        and has_added(
+          (old totals)[shares[k].area],
+          totals[shares[k].area],
+          source,
+          shares,
+          shares[k].area,
+        )
+    }
+
+    invariant every area, total in totals {
+      reaches(shares[..i], area) or total == (old totals)[area]
+    }
+
+    prove parts_in(shares, shares[i].area) == shares[i].parts
+    prove not reaches(shares[..i], shares[i].area)
     edit total = totals[shares[i].area]
     total.known += piece
     total.has_published_part = true
@@ -59,6 +153,9 @@ fn add_source(edit totals: List<Total>, source: Source, shares: [Share]) {
 // Returns a total for each of the layout's areas.
 pub fn add_up(layout: Layout, sources: [Source]) -> List<Total> {
   claim result.size == layout.areas.size
+
+  // **Each count goes to its own land.**
+  claim every area, total in result { is_total_of(total, layout, sources, area) }
 
   // **Nothing is made or lost.**
   claim result.sum(total => total.known) == sources.sum(source => published_amount(source.figure))
@@ -77,7 +174,9 @@ pub fn add_up(layout: Layout, sources: [Source]) -> List<Total> {
   claim if every shares in layout.shares { shares.size == 1 } { has_no_estimates(result) }
 
   var totals = List.filled(layout.areas.size, Total {})
-  for source in sources {
+  for at, source in sources {
+    invariant every area, total in totals { is_total_of(total, layout, sources[..at], area) }
+
     add_source(edit totals, source, layout.shares[source.district])
   }
 
