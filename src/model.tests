@@ -318,15 +318,18 @@ test "each source adds less than one to an estimate's rounding" (any_world: Worl
     var has_split_source = false
     for series in Series.all {
       era = world.edition(series, row.year).era
-      var low = 0.0, high = 0.0, has_gap = false
+      var low = 0.0, high = 0.0, has_gap = false, is_estimate = false
       for code in world.codes(era) {
         reach = world.reach(era, code, row.districts)
         if reach == 0.0 { continue }
         land = world.district(era, code)
-        if world.has_gap(land, series, row.year) { has_gap = true }
+        if world.has_gap(land, series, row.year) {
+          has_gap = true
+          continue
+        }
 
         // Published weights have nine places, so a share that's nearly whole is taken to be whole.
-        if reach < 0.9999 { has_split_source = true }
+        if reach < 0.9999 { is_estimate = true }
         share = F64(amount(land, series, row.year)) * reach
         low += (share + 0.0001).floor()
         high += (share - 0.0001).ceil()
@@ -334,6 +337,10 @@ test "each source adds less than one to an estimate's rounding" (any_world: Worl
 
       expect (row.total(series) is none) == has_gap
       if row.total(series) is some(total) { expect low <= F64(total) <= high }
+
+      // An incomplete row's status doesn't show its estimates, so its footnote has to.
+      expect (row.footnote else "").contains("The {series.name} figure is estimated") == is_estimate
+      if is_estimate { has_split_source = true }
     }
 
     if row.status != "incomplete" { expect (row.status == "estimated") == has_split_source }

@@ -25,6 +25,24 @@ const district_columns: List<Text> = [
 const max_listed = 4
 
 pub fn csv_table(register: Register, years: [Year], style: Style) -> Text {
+  // **Nothing is estimated unless it's asked for.**
+  claim if style.method is :group {
+    every number_cells returned cells { cells.status is not :estimated }
+  }
+
+  // A row's count and base are the totals for its own area and year.
+  claim before year_cells(_, area, year, count, base, scale) {
+    layout = areas.lay_out(register, style.map_date, style.method)
+    scale == style.scale
+      and figures.join(register, year.counts) returns count_sources
+      and figures.join(register, year.bases) returns base_sources
+      and any a in 0..layout.areas.size {
+        layout.areas[a] == area
+          and totals.is_total_of(count, layout, count_sources, a)
+          and totals.is_total_of(base, layout, base_sources, a)
+      }
+  }
+
   layout = areas.lay_out(register, style.map_date, style.method)
   counts = years.map(year => totals.add_up(layout, figures.join(register, year.counts)))
   bases = years.map(year => totals.add_up(layout, figures.join(register, year.bases)))
@@ -83,15 +101,21 @@ data NumberCells { count: Text, base: Text, rate: Text, status: Status }
 fn number_cells(count: Total, base: Total, scale: Scale) -> NumberCells {
   claim if count.gaps.is_empty() { result.count == decimal.text(count.known, 0) }
   claim if base.gaps.is_empty() { result.base == decimal.text(base.known, 0) }
-  claim if totals.rate(count, base, scale) is some(rate) { result.rate == decimal.text(rate, 2) }
+  claim if totals.rate(count, base, scale) is some(rate) {
+    result.rate == decimal.text(rate, 2)
+  } else {
+    result.rate == ""
+  }
 
   // **Withheld is never zero.** A total with a gap shows no number, and nor does its rate.
   claim if not count.gaps.is_empty() { result.count == "" and result.rate == "" }
   claim if not base.gaps.is_empty() { result.base == "" and result.rate == "" }
   claim (result.status is :incomplete) == (count.gaps.size + base.gaps.size > 0)
 
-  // **Estimates say so.**
-  claim if result.status is :exact { count.estimated_from.size + base.estimated_from.size == 0 }
+  // **Estimates say so,** and nothing else does.
+  claim if result.status is not :incomplete {
+    (result.status is :estimated) == (count.estimated_from.size + base.estimated_from.size > 0)
+  }
 
   NumberCells {
     count: number_cell(count.count(), 0),
