@@ -82,6 +82,33 @@ fn fetch_years(publisher: Statistics, options: Options) -> List<report.Year> {
 // Returns the register from the first of these dates to the last, checked against each date's list
 // of districts. If a district was renamed, its name is that of the map's date.
 fn fetch_register(surveyor: Geography, figure_dates: [Date], map_date: Date) -> Register {
+  // **Every date is checked,** against its own list. The map's is last, so its names are kept.
+  claim if succeeds {
+    every date in figure_dates + [map_date] {
+      any Register.confirm(_, checked, _) returned _ { checked == date }
+    }
+  }
+
+  claim if succeeds {
+    last Register.confirm(_, checked, _) returned _ and checked == map_date
+  }
+
+  claim before Register.confirm(_, date, names) {
+    any Geography.districts(_, on) returned listed { on == date and identical(listed, names) }
+  }
+
+  // The changes are those from the earliest of the dates to the latest. Any more would make groups
+  // larger than they have to be.
+  claim before register.replay(start, _, transfers) {
+    any Geography.transfers(_, after, through) returned fetched {
+      after == start
+        and fetched == transfers
+        and (every date in figure_dates + [map_date] { after <= date <= through })
+        and (figure_dates + [map_date]).has(after)
+        and (figure_dates + [map_date]).has(through)
+    }
+  }
+
   dates = Set.of(figure_dates).keys().filter(date => date != map_date).sorted() + [map_date]
   lists = tasks.map(dates, max_tasks: service.max_calls, date => surveyor.districts(date) catch e {
     fail Failure.not_fetched("can't get the districts of {date} from the geography service: {e}")
@@ -89,13 +116,29 @@ fn fetch_register(surveyor: Geography, figure_dates: [Date], map_date: Date) -> 
 
   first = dates.find_min_by(date => date) else panic("the map has a date")
   last = dates.max() else panic("the map has a date")
+  prove every date in dates { date == map_date or figure_dates.has(date) }
+  prove every date in figure_dates { dates.has(date) }
+  prove every date in dates { date <= last }
+  prove every date in dates { dates[first] <= date }
+  prove dates.has(last)
   transfers = surveyor.transfers(dates[first], last) catch e {
     fail Failure.not_fetched("can't get the boundary changes from the geography service: {e}")
   }
 
   {
     var history = register.replay(dates[first], Set.of(lists[first].keys()), transfers)
-    for i, date in dates { history.confirm(date, lists[i]) }
+    for i, date in dates {
+      invariant every done in dates[..i] {
+        any Register.confirm(_, checked, _) returned _ { checked == done }
+      }
+
+      invariant if i > 0 {
+        last Register.confirm(_, checked, _) returned _ and checked == dates[i - 1]
+      }
+
+      history.confirm(date, lists[i])
+    }
+
     history
   } catch e {
     reason = system.unquoted_line(e.message())
@@ -103,8 +146,35 @@ fn fetch_register(surveyor: Geography, figure_dates: [Date], map_date: Date) -> 
   }
 }
 
-// Nothing is written until the whole table is ready.
+// The table is the only file that's touched.
+claim never uses files except [io.save_or_print]
+
 fn run(options: Options) {
+  // **No table after an error.** Nothing is written until the whole table is ready.
+  claim before io.save_or_print(_, _) {
+    fetch_years returned _ and fetch_register returned _ and report.csv_table returned _
+  }
+
+  claim if succeeds { io.save_or_print returned _ }
+
+  // Estimates are made just when they're asked for. The register was checked for the map's date,
+  // and for that of every release.
+  claim before report.csv_table(history, years, style) {
+    (style.method is :estimate) == options.estimate
+      and any fetch_register(_, dates, map_date) returned fetched {
+        fetched == history
+          and map_date == style.map_date
+          and (if options.map_date is some(asked) {
+            map_date == asked
+          } else {
+            dates.max() == map_date
+          })
+          and every year in years {
+            dates.has(year.counts.boundaries_on) and dates.has(year.bases.boundaries_on)
+          }
+      }
+  }
+
   (publisher, surveyor) = connect() catch e { fail Failure.bad_setting("{e}") }
 
   years = fetch_years(publisher, options)
