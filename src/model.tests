@@ -347,6 +347,22 @@ test "each source adds less than one to an estimate's rounding" (any_world: Worl
   }
 }
 
+test "with --by-district, each district has its own name and its area's rows" (world: World) {
+  flag = each("", "--estimate")
+  var expected = List<List<Text>>()
+  by_area = csv.rows(world.run(flag).stdout, ',')[1..]
+  for rows in by_area.chunks(world.years.size) {
+    for code in rows[0][2].words() {
+      for row in rows {
+        heading: List<Text> = [code, name_of(code, world.map_era()), row[0]]
+        expected.push(heading + row[3..])
+      }
+    }
+  }
+
+  expect csv.rows(world.run("{flag} --by-district").stdout, ',')[1..] == expected
+}
+
 // ## The choice of dates
 
 // Nothing changes but the districts' names, and the homes of `a` are always withheld.

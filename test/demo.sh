@@ -19,3 +19,10 @@ code=0
 python3 "$services" "$PROGRAM" homes --from 2015 --to 2025 --out none.csv || code=$?
 test "$code" -eq 3
 test ! -e none.csv
+
+# A table that can't be printed isn't reported as written.
+if test -c /dev/full; then
+  code=0
+  python3 "$services" "$PROGRAM" homes --from 2015 --to 2024 > /dev/full || code=$?
+  test "$code" -eq 4
+fi
