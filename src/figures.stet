@@ -56,10 +56,6 @@ pub fn join(register: Register, release: Release) -> List<Source> {
   ids = register.codes_on(date)
   var sources = List<Source>()
   for code, figure in release.figures {
-    invariant every done, _ in release.figures {
-      _rest.has(done) or (ids.has(done) and has_source(sources, ids[done]))
-    }
-
     district = ids.get(code)
       else fail UnknownDistrict { series: release.series, year: release.year, code, date }
     sources.push(Source { district, figure })

@@ -118,9 +118,6 @@ fn fetch_register(surveyor: Geography, figure_dates: [Date], map_date: Date) -> 
   last = dates.max() else panic("the map has a date")
   prove every date in dates { date == map_date or figure_dates.has(date) }
   prove every date in figure_dates { dates.has(date) }
-  prove every date in dates { date <= last }
-  prove every date in dates { dates[first] <= date }
-  prove dates.has(last)
   transfers = surveyor.transfers(dates[first], last) catch e {
     fail Failure.not_fetched("can't get the boundary changes from the geography service: {e}")
   }

@@ -96,6 +96,8 @@ spec fn has_added(before: Total, after: Total, source: Source, shares: [Share], 
 fn add_source(edit totals: List<Total>, source: Source, shares: [Share]) {
   proved require divides_land(shares)
   claim totals.size == (old totals).size
+  claim totals.sum(total => total.known)
+    == (old totals).sum(total => total.known) + published_amount(source.figure)
   claim every area, total in totals { has_added((old totals)[area], total, source, shares, area) }
   claim is_marked(totals, source, shares) and keeps_marks(old totals, totals)
   claim if shares.size == 1 and has_no_estimates(old totals) { has_no_estimates(totals) }
@@ -175,6 +177,9 @@ pub fn add_up(layout: Layout, sources: [Source]) -> List<Total> {
 
   var totals = List.filled(layout.areas.size, Total {})
   for at, source in sources {
+    // The prover can find this one, but only by a long search.
+    invariant totals.sum(total => total.known)
+      == sources[..at].sum(done => published_amount(done.figure))
     invariant every area, total in totals { is_total_of(total, layout, sources[..at], area) }
 
     add_source(edit totals, source, layout.shares[source.district])

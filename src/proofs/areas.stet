@@ -39,8 +39,6 @@ proof fn two_roundings(passed: Int, piece: Int, parts: Int, weight: Int, total: 
   require -all_parts < passed * all_parts - piece * parts < all_parts
   claim -2 * total <= passed * total - weight * parts <= 2 * total
   prove -total * parts <= (piece * total - all_parts * weight) * parts <= total * parts
-  prove total * parts <= total * all_parts
-  prove -all_parts * total <= (passed * all_parts - piece * parts) * total <= all_parts * total
 }
 
 proof fn only_successors_matter(
@@ -55,7 +53,4 @@ proof fn only_successors_matter(
   }
 
   claim follows_weights(own, links, after)
-  prove every share in own {
-    weighted_parts(links, before, share.area) == weighted_parts(links, after, share.area)
-  }
 }
