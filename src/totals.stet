@@ -2,6 +2,8 @@
 import ./areas { Layout, Share, all_parts, divides_land, parts_in, reaches }
 import ./figures { Source, published_amount }
 
+part proofs/totals
+
 // `known` adds up the published parts, so it's only the area's count if there are no `gaps`.
 pub type Total {
   pub readonly known: i128 = 0,
@@ -73,25 +75,6 @@ pub spec fn is_total_of(total: Total, layout: Layout, sources: [Source], area: I
       == (sources.count(source => gives_count(source, shares_of(layout, source), area)) > 0)
 }
 
-// What `is_total_of` says of all the sources, for just one more.
-spec fn has_added(before: Total, after: Total, source: Source, shares: [Share], area: Int) -> Bool {
-  is_estimate = gives_estimate(source, shares, area)
-  rounding = if is_estimate { all_parts - 1 } else { 0 }
-  after.known >= before.known
-    and -rounding
-      <= (after.known - before.known) * all_parts - exact_part(source, shares, area)
-      <= rounding
-    and after.estimated_from
-      == (if is_estimate {
-        before.estimated_from + [source.district]
-      } else {
-        before.estimated_from
-      })
-    and after.gaps
-      == (if leaves_gap(source, shares, area) { before.gaps + [source] } else { before.gaps })
-    and after.has_published_part == (before.has_published_part or gives_count(source, shares, area))
-}
-
 // Adds one district's figure to the areas that share its land.
 fn add_source(edit totals: List<Total>, source: Source, shares: [Share]) {
   proved require divides_land(shares)
@@ -104,21 +87,7 @@ fn add_source(edit totals: List<Total>, source: Source, shares: [Share]) {
 
   :published(count) = source.figure else {
     for i, share in shares {
-      invariant totals.size == (old totals).size
-      invariant every k in 0..i {
-        shares[k].area < totals.size
-          and has_added(
-            (old totals)[shares[k].area],
-            totals[shares[k].area],
-            source,
-            shares,
-            shares[k].area,
-          )
-      }
-
-      invariant every area, total in totals {
-        reaches(shares[..i], area) or total == (old totals)[area]
-      }
+      invariant has_added_up_to(old totals, totals, source, shares, i)
 
       totals[share.area].gaps.push(source)
     }
@@ -127,21 +96,7 @@ fn add_source(edit totals: List<Total>, source: Source, shares: [Share]) {
   }
 
   for i, piece in areas.share_out(count, shares) {
-    invariant totals.size == (old totals).size
-    invariant every k in 0..i {
-      shares[k].area < totals.size
-        and has_added(
-          (old totals)[shares[k].area],
-          totals[shares[k].area],
-          source,
-          shares,
-          shares[k].area,
-        )
-    }
-
-    invariant every area, total in totals {
-      reaches(shares[..i], area) or total == (old totals)[area]
-    }
+    invariant has_added_up_to(old totals, totals, source, shares, i)
 
     prove parts_in(shares, shares[i].area) == shares[i].parts
     prove not reaches(shares[..i], shares[i].area)
