@@ -155,7 +155,7 @@ fn run(options: Options) {
   claim if succeeds { io.save_or_print returned _ }
 
   // Estimates are made just when they're asked for. The register was checked for the map's date,
-  // and for that of every release.
+  // and for that of every release, and no others.
   claim before report.csv_table(history, years, style) {
     (style.method is :estimate) == options.estimate
       and any fetch_register(_, dates, map_date) returned fetched {
@@ -166,8 +166,13 @@ fn run(options: Options) {
           } else {
             dates.max() == map_date
           })
-          and every year in years {
+          and (every year in years {
             dates.has(year.counts.boundaries_on) and dates.has(year.bases.boundaries_on)
+          })
+          and every date in dates {
+            any year in years {
+              date == year.counts.boundaries_on or date == year.bases.boundaries_on
+            }
           }
       }
   }
