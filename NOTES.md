@@ -32,6 +32,8 @@
 - Any transfer of land ties two districts into a group, even if its weight is 0.
 - A rate has two places, and a half rounds up. A base of 0 gives a blank rate and a footnote.
 - Areas are in order of their lowest codes, and a group's id is made from that code.
+- A district that was renamed has its name of the map's date. One that isn't on the map has its name
+  of the latest date that the figures use while it existed.
 - A name or a footnote lists up to four districts. Of more, it lists three and counts the rest.
 - A cell that a spreadsheet would run as a formula gets a `'` in front.
 - Up to four calls are made at once. Each is tried up to three times, for 30 seconds each.
