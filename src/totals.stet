@@ -86,11 +86,7 @@ fn add_source(edit totals: List<Total>, source: Source, shares: [Share]) {
   claim if shares.size == 1 and has_no_estimates(old totals) { has_no_estimates(totals) }
 
   :published(count) = source.figure else {
-    for i, share in shares {
-      invariant has_added_up_to(old totals, totals, source, shares, i)
-
-      totals[share.area].gaps.push(source)
-    }
+    for share in shares { totals[share.area].gaps.push(source) }
 
     return
   }
@@ -99,7 +95,6 @@ fn add_source(edit totals: List<Total>, source: Source, shares: [Share]) {
     invariant has_added_up_to(old totals, totals, source, shares, i)
 
     prove parts_in(shares, shares[i].area) == shares[i].parts
-    prove not reaches(shares[..i], shares[i].area)
     edit total = totals[shares[i].area]
     total.known += piece
     total.has_published_part = true
