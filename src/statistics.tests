@@ -22,6 +22,11 @@ test "only a count that isn't withheld is published" {
     == [:published(0), :withheld, :withheld, :missing]
 }
 
+test "a withheld figure may have a placeholder that isn't a count" {
+  row = `{"code":"A","withheld":true,"count":` + each("-1", `"x"`) + "\}"
+  expect fetched([page_of(row)]).figures["A"] is :withheld
+}
+
 test "every page is read, and names are escaped" {
   var http = web.FakeHttp {
     replies: [
