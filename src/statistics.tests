@@ -27,6 +27,13 @@ test "a withheld figure may have a placeholder that isn't a count" {
   expect fetched([page_of(row)]).figures["A"] is :withheld
 }
 
+test "whatever stands in for a withheld count, the page is read" (placeholder: json.Tree) {
+  count = "\"count\":{placeholder.json()}"
+  fields = each(`"withheld":true,` + count, count + `,"withheld":true`)
+  rows = `{"code":"A",` + fields + `},{"code":"B","count":7}`
+  expect fetched([page_of(rows)]).figures.values() == [:withheld, :published(7)]
+}
+
 test "every page is read, and names are escaped" {
   var http = web.FakeHttp {
     replies: [
