@@ -1,5 +1,5 @@
 // The statistics service, which publishes each year of a series on the boundaries of some date.
-import json { Json }
+import json { Json, RawJson }
 import time { Date }
 import web
 import ./figures { Count, Figure, Release }
@@ -10,15 +10,24 @@ pub type Statistics { api: web.Client }
 
 pub fn at(url: Url) -> Statistics { Statistics { api: service.client(url) } }
 
-data Row { code: Code, count: Count? = none, withheld: Bool = false }
+// A withheld figure may have any placeholder for its count, such as 0, -1 or "x". So a count is
+// only read once its figure is known not to be withheld.
+data Row { code: Code, count: RawJson? = none, withheld: Bool = false }
 data Page is Json { boundaries_on: Date, figures: List<Row>, next: Text? = none }
 
 fn Row.figure(self) -> Figure {
-  // Some publishers put a placeholder, such as 0, in the count of a withheld figure.
-  claim if @withheld { result is :withheld }
-  claim if result is :published(count) { @count == count }
+  claim if @withheld { succeeds and result is :withheld }
+  claim if succeeds and result is :published(count) {
+    @count is some(raw) and raw.decode<Count?>() returns some(count)
+  }
 
-  if @withheld { :withheld } else if @count is some(count) { :published(count) } else { :missing }
+  if @withheld { return :withheld }
+  raw = @count else return :missing
+  count = raw.decode<Count?>() catch e {
+    fail BadReply { message: "the count for {@code} {e.reason}" }
+  }
+
+  :published(count else return :missing)
 }
 
 pub fn Statistics.release(self, series: Str, year: Int) -> Release {

@@ -1,5 +1,3 @@
-import error
-
 // Fetches a release from a service that sends these pages.
 fn fetched(pages: [Str]) -> Release {
   with Http = web.FakeHttp { replies: pages.map(page => web.reply(200, page)) } {
@@ -17,9 +15,11 @@ test "only a count that isn't withheld is published" {
     `{"code":"B","withheld":true}`,
     `{"code":"C","count":0,"withheld":true}`,
     `{"code":"D","count":null}`,
+    `{"code":"E"}`,
+    `{"code":"F","count":251.0,"withheld":false}`,
   ]
   expect fetched([page_of(rows.join(","))]).figures.values()
-    == [:published(0), :withheld, :withheld, :missing]
+    == [:published(0), :withheld, :withheld, :missing, :missing, :published(251)]
 }
 
 test "a withheld figure may have a placeholder that isn't a count" {
@@ -27,8 +27,9 @@ test "a withheld figure may have a placeholder that isn't a count" {
   expect fetched([page_of(row)]).figures["A"] is :withheld
 }
 
-test "whatever stands in for a withheld count, the page is read" (placeholder: json.Tree) {
-  count = "\"count\":{placeholder.json()}"
+test "whatever stands in for a withheld count, the page is read" (number: Int, words: Text) {
+  scalar = each("{number}", "{number}.5", "{number}e99", json.quote(words), "true", "null")
+  count = `"count":` + each(scalar, "[{scalar}]", "\{\"below\":{scalar}\}")
   fields = each(`"withheld":true,` + count, count + `,"withheld":true`)
   rows = `{"code":"A",` + fields + `},{"code":"B","count":7}`
   expect fetched([page_of(rows)]).figures.values() == [:withheld, :published(7)]
@@ -50,8 +51,14 @@ test "every page is read, and names are escaped" {
 }
 
 test "a count has to be a whole number that isn't negative" {
-  count = each("-1", "2.5", `"x"`, "9223372036854775808")
-  expect fetched([page_of(`{"code":"A","count":` + count + "\}")]) fails error.Error { .. }
+  (count, reason) = each(
+    ("-1", "must be at least 0"),
+    ("2.5", "must be a whole number"),
+    (`"x"`, "must be a whole number"),
+    ("9223372036854775808", "is out of range"),
+  )
+  message = "the count for A {reason}"
+  expect fetched([page_of(`{"code":"A","count":` + count + "\}")]) fails BadReply { message }
 }
 
 test "pages that don't fit together are refused" {
