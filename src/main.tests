@@ -195,6 +195,16 @@ test "a year that isn't published is an error, and not a year of zeros" {
   })
 }
 
+test "a year with an empty list of figures is an error too" {
+  with_services(() => {
+    set_peer_behavior("statistics", Behavior {
+      body: `{"boundaries_on":"2016-01-01","figures":[]}`,
+    })
+
+    expect refusal(3).ends_with("from the statistics service: it lists none")
+  })
+}
+
 test "a call that fails is tried three times" {
   with_services(() => {
     set_peer_behavior("geography", Behavior { path: "/changes", response: :status(500) })
