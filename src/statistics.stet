@@ -31,6 +31,9 @@ fn Row.figure(self) -> Figure {
 }
 
 pub fn Statistics.release(self, series: Str, year: Int) -> Release {
+  // A year that the service doesn't have never passes for one that it has.
+  claim if succeeds { not result.figures.is_empty() }
+
   pages = service.all_pages<Page>(@api, "/figures?series={series}&year={year}", page => page.next)
   boundaries_on = pages[0].boundaries_on
   var figures = Map<Code, Figure>()
