@@ -117,6 +117,12 @@ fn World.figures_page(self, series: Series, year: Int) -> Text {
     rows.push(object([text_field("code", code), figure]))
   }
 
+  // An empty list would be a year that isn't published, so a world's only district just has no
+  // count.
+  if rows.is_empty() {
+    rows.push(object([text_field("code", @codes(edition.era)[0])]))
+  }
+
   object([text_field("boundaries_on", first_day(edition.era)), list_field("figures", rows)])
 }
 

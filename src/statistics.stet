@@ -48,5 +48,6 @@ pub fn Statistics.release(self, series: Str, year: Int) -> Release {
     }
   }
 
+  if figures.is_empty() { fail BadReply { message: "it lists none" } }
   Release { series, year, boundaries_on, figures }
 }
