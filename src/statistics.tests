@@ -73,3 +73,9 @@ test "pages that don't fit together are refused" {
     message: "its pages are on the boundaries of different dates",
   }
 }
+
+test "a service that always offers another page is given up on" {
+  empty_pages = List.filled_by(1000, i => page_of("", next: "\"{i + 1}\""))
+  pages = [page_of(`{"code":"A","count":1}`, next: `"0"`)] + empty_pages
+  expect fetched(pages.map(page => page[..])) fails BadReply { .. }
+}
