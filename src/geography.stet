@@ -14,8 +14,14 @@ data DistrictPage is Json { districts: List<DistrictRow>, next: Text? = none }
 
 // Returns the name for each code that was in use on a date.
 pub fn Geography.districts(self, date: Date) -> Map<Code, Text> {
+  pages = service.all_pages<DistrictPage>(
+    @api,
+    "/districts?on={date}",
+    page => page.next,
+    page => page.districts.map(row => Text(row.code)),
+  )
   var names = Map<Code, Text>()
-  for page in service.all_pages<DistrictPage>(@api, "/districts?on={date}", page => page.next) {
+  for page in pages {
     for row in page.districts {
       if names.has(row.code) { fail BadReply { message: "it lists {row.code} twice" } }
       names[row.code] = row.name
@@ -42,9 +48,14 @@ pub fn Geography.transfers(self, after: Date, through: Date) -> List<Transfer> {
     every transfer in result { after < transfer.date <= through }
   }
 
-  path: Url = "/changes?after={after}&through={through}"
+  pages = service.all_pages<ChangePage>(
+    @api,
+    "/changes?after={after}&through={through}",
+    page => page.next,
+    page => page.changes.map(row => "{row.date} {row.from} {row.to}"),
+  )
   var transfers = List<Transfer>()
-  for page in service.all_pages<ChangePage>(@api, path, page => page.next) {
+  for page in pages {
     for row in page.changes {
       // A change from outside the period would make groups larger than they have to be.
       if not after < row.date <= through { continue }

@@ -19,17 +19,31 @@ BadReply is Shown {
   fn text(self) -> LogLine { system.unquoted_line(@message) }
 }
 
-// Fetches a list's pages in order. `next_of` returns the token of the page after this one, if any.
+// A service that filters its rows may send empty pages. But after this many in a row with nothing
+// new, it's taken to be one that offers another page forever.
+const max_idle_pages = 100
+
+// Fetches a list's pages in order. `next_of` returns the token of the page after this one, if any,
+// and `keys_of` returns what tells each of its rows from the list's others.
 pub fn all_pages<Page: Json + Owned>(
   api: web.Client,
   path: Url,
   next_of: fn(Page) -> Text?,
+  keys_of: fn(Page) -> List<Text>,
 ) -> List<Page> {
-  var pages = List<Page>(), seen = Set<Text>()
+  var pages = List<Page>(), tokens = Set<Text>(), keys = Set<Text>(), idle_pages = 0
   pages.push(api.get_json<Page>(path))
   while next_of(pages[pages.size - 1]) is some(token) {
-    if seen.has(token) { fail BadReply { message: "its pages go round in a circle" } }
-    seen.add(token)
+    if tokens.has(token) { fail BadReply { message: "its pages go round in a circle" } }
+    tokens.add(token)
+
+    known = keys.size
+    keys.extend(keys_of(pages[pages.size - 1]))
+    idle_pages = if keys.size > known { 0 } else { idle_pages + 1 }
+    if idle_pages > max_idle_pages {
+      fail BadReply { message: "its pages go on and on, with nothing new in them" }
+    }
+
     pages.push(api.get_json<Page>("{path}&page={token}"))
   }
 

@@ -34,7 +34,12 @@ pub fn Statistics.release(self, series: Str, year: Int) -> Release {
   // A year that the service doesn't have never passes for one that it has.
   claim if succeeds { not result.figures.is_empty() }
 
-  pages = service.all_pages<Page>(@api, "/figures?series={series}&year={year}", page => page.next)
+  pages = service.all_pages<Page>(
+    @api,
+    "/figures?series={series}&year={year}",
+    page => page.next,
+    page => page.figures.map(row => Text(row.code)),
+  )
   boundaries_on = pages[0].boundaries_on
   var figures = Map<Code, Figure>()
   for page in pages {

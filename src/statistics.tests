@@ -77,5 +77,7 @@ test "pages that don't fit together are refused" {
 test "a service that always offers another page is given up on" {
   empty_pages = List.filled_by(1000, i => page_of("", next: "\"{i + 1}\""))
   pages = [page_of(`{"code":"A","count":1}`, next: `"0"`)] + empty_pages
-  expect fetched(pages.map(page => page[..])) fails BadReply { .. }
+  expect fetched(pages.map(page => page[..])) fails BadReply {
+    message: "its pages go on and on, with nothing new in them",
+  }
 }
