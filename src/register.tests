@@ -43,6 +43,12 @@ test "weights may be rounded or unpublished, but can't lose a piece" {
   expect history("A", ["2016 A B 0.4"]) fails Contradiction.bad_weights("A", _, _)
 }
 
+test "a district's only change has to take all of its land" {
+  // The register has lost "2016 A B 0.02" and "2016 B B", and the codes in use don't show it.
+  expect history("A B", ["2016 A A 0.98"]) fails Contradiction.bad_weights("A", _, _)
+  expect codes_in(history("A B", ["2016 A A 1"]), 2016) == "A B"
+}
+
 test "the official list names the districts, and has to agree with the changes" {
   var register = history("A", ["2016 A B"])
   register.confirm(new_year(2016), Map.of_pairs([("B", "Birch")]))
