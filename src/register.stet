@@ -63,9 +63,24 @@ pub spec fn land_passes_on(districts: [District]) -> Bool {
   }
 }
 
+// **No piece is lost.** If a district has all its weights, they account for all its land. Only a
+// split's weights can be rounded, so only they may miss 1, and by at most 0.02.
+pub spec fn account_for_all(weights: [Weight?]) -> Bool {
+  billionths = weights.sum(weight => weight?.units else 0)
+  weights.size == 0
+    or weights.has(none)
+    or billionths == 1_000_000_000
+    or (weights.size > 1 and 980_000_000 <= billionths <= 1_020_000_000)
+}
+
+pub spec fn weights_add_up(districts: [District]) -> Bool {
+  every district in districts { account_for_all(district.links.map(link => link.weight)) }
+}
+
 pub type Register { pub readonly districts: List<District> }
   claim codes_take_turns(@districts)
   claim land_passes_on(@districts)
+  claim weights_add_up(@districts)
 
 pub type Contradiction =
   | unknown_source(code: Text, date: Date)
@@ -190,6 +205,7 @@ pub fn replay(start: Date, codes: Set<Code>, transfers: [Transfer]) -> Register 
   for at, day in days {
     invariant lists_living(current, districts, 0, districts.size)
     invariant codes_take_turns(districts) and land_passes_on(districts)
+    invariant weights_add_up(districts)
     invariant changed_by(districts, if at == 0 { start } else { days[at - 1][0].date })
     invariant every done in days[..at] {
       every transfer in done { has_link_for(districts, transfer) }
@@ -225,12 +241,14 @@ fn apply_day(
 ) {
   proved require lists_living(current, districts, 0, districts.size)
   proved require codes_take_turns(districts) and land_passes_on(districts)
+  proved require weights_add_up(districts)
   proved require changed_before(districts, date)
   proved require every transfer in day { transfer.date == date and transfers.has(transfer) }
   proved require links_come_from(districts, transfers)
   claim if succeeds { lists_living(current, districts, 0, districts.size) }
   claim if succeeds { codes_take_turns(districts) }
   claim if succeeds { land_passes_on(districts) }
+  claim if succeeds { weights_add_up(districts) }
   claim if succeeds { changed_by(districts, date) }
   claim if succeeds { keeps_history(old districts, districts) }
   claim if succeeds { links_come_from(districts, transfers) }
@@ -254,6 +272,7 @@ fn apply_day(
     // Until the day is over, `current` only has older districts, and `started` has the new ones.
     invariant lists_living(current, districts, 0, count)
       and lists_living(started, districts, count, districts.size)
+    invariant weights_add_up(districts)
     invariant changed_by(districts, date)
     invariant keeps_history(old districts, districts)
     invariant links_come_from(districts, transfers)
@@ -270,6 +289,7 @@ fn apply_day(
       else fail Contradiction.unknown_source(outflow[0].from, date)
     spec earlier = districts
     links = start_successors(edit districts, edit started, date, outflow, proof_only(count))
+    prove links.map(link => link.weight) == outflow.map(transfer => transfer.weight)
     districts[ended].end = date
     districts[ended].links = links
     proof links_last(earlier, districts)
@@ -352,6 +372,8 @@ fn start_successors(
 
 // Checks all the transfers out of one district, which are in order of their targets.
 fn check_outflow(outflow: [Transfer]) {
+  claim if succeeds { account_for_all(outflow.map(transfer => transfer.weight)) }
+
   first = outflow[0]
   for i in 1..outflow.size {
     if outflow[i].to == outflow[i - 1].to {
