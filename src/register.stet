@@ -13,7 +13,7 @@ pub fn is_code(text: Str) -> Bool { not text.is_empty() and text.bytes.all(byte 
 pub type Fraction = Decimal(9)
 pub type Weight = Fraction where 0 <= it <= 1
 
-// Published weights are rounded, so they may miss 1 by this much. A wider gap means a lost piece.
+// A split's weights are rounded, so they may miss 1 by this much. A wider gap means a lost piece.
 const weight_tolerance: Fraction = 0.02
 
 // On `date`, land passed from the district that had the code `from` until then, to the one that has
@@ -383,7 +383,8 @@ fn check_outflow(outflow: [Transfer]) {
 
   weights = outflow.filter_map(transfer => transfer.weight)
   total: Fraction = weights.sum()
-  if weights.size == outflow.size and (total - 1).abs() > weight_tolerance {
+  tolerance: Fraction = if outflow.size > 1 { weight_tolerance } else { 0 }
+  if weights.size == outflow.size and (total - 1).abs() > tolerance {
     fail Contradiction.bad_weights(first.from, first.date, total)
   }
 }
