@@ -17,8 +17,12 @@ data Page is Json { boundaries_on: Date, figures: List<Row>, next: Text? = none 
 
 fn Row.figure(self) -> Figure {
   claim if @withheld { succeeds and result is :withheld }
-  claim if succeeds and result is :published(count) {
-    @count is some(raw) and raw.decode<Count?>() returns some(count)
+  claim if succeeds and not @withheld {
+    if @count is some(raw) and raw.decode<Count?>() returns some(count) {
+      result == :published(count)
+    } else {
+      result is :missing
+    }
   }
 
   if @withheld { return :withheld }
@@ -30,9 +34,25 @@ fn Row.figure(self) -> Figure {
   :published(count else return :missing)
 }
 
+spec fn has_rows(figures: Map<Code, Figure>, rows: [Row]) -> Bool {
+  every row in rows {
+    row.figure() returns figure and figures.get(row.code) == figure
+  }
+}
+
 pub fn Statistics.release(self, series: Str, year: Int) -> Release {
   // A year that the service doesn't have never passes for one that it has.
   claim if succeeds { not result.figures.is_empty() }
+  claim if succeeds { result.series == series and result.year == year }
+
+  // The release has each row's own figure under its code, on its page's date, and nothing else.
+  claim if succeeds {
+    any service.all_pages<Page> returned fetched {
+      (every page in fetched {
+        page.boundaries_on == result.boundaries_on and has_rows(result.figures, page.figures)
+      }) and result.figures.size == fetched.sum(page => page.figures.size)
+    }
+  }
 
   pages = service.all_pages<Page>(
     @api,
@@ -42,12 +62,22 @@ pub fn Statistics.release(self, series: Str, year: Int) -> Release {
   )
   boundaries_on = pages[0].boundaries_on
   var figures = Map<Code, Figure>()
-  for page in pages {
+  for at, page in pages {
+    invariant every done in pages[..at] {
+      done.boundaries_on == boundaries_on and has_rows(figures, done.figures)
+    }
+
+    invariant figures.size == pages[..at].sum(done => done.figures.size)
+
     if page.boundaries_on != boundaries_on {
       fail BadReply { message: "its pages are on the boundaries of different dates" }
     }
 
-    for row in page.figures {
+    for i, row in page.figures {
+      invariant every done in pages[..at] { has_rows(figures, done.figures) }
+      invariant has_rows(figures, page.figures[..i])
+      invariant figures.size == pages[..at].sum(done => done.figures.size) + i
+
       if figures.has(row.code) { fail BadReply { message: "it lists {row.code} twice" } }
       figures[row.code] = row.figure()
     }
