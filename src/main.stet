@@ -153,11 +153,13 @@ fn run(options: Options) {
   }
 
   claim if succeeds { io.save_or_print returned _ }
+  claim never uses Stdout except [io.save_or_print]
 
-  // Estimates are made just when they're asked for. The register was checked for the map's date,
-  // and for that of every release, and no others.
+  // Estimates are made just when they're asked for, and rates have the scale that was. The register
+  // was checked for the map's date, and for that of every release, and no others.
   claim before report.csv_table(history, years, style) {
     (style.method is :estimate) == options.estimate
+      and style.scale == options.scale
       and any fetch_register(_, dates, map_date) returned fetched {
         fetched == history
           and map_date == style.map_date

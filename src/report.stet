@@ -89,6 +89,13 @@ fn year_cells(
   base: Total,
   scale: Scale,
 ) -> List<Text> {
+  // Each number is in its own column, and the rate is the count's to the base.
+  claim result.size == 6 and result[0] == "{year.counts.year}"
+  claim result[1] == number_cells(count, base, scale).count
+  claim result[2] == number_cells(count, base, scale).base
+  claim result[3] == number_cells(count, base, scale).rate
+  claim result[4] == number_cells(count, base, scale).status.name
+
   numbers = number_cells(count, base, scale)
   note = footnote(register, area, year, count, base)
   ["{year.counts.year}", numbers.count, numbers.base, numbers.rate, numbers.status.name, note]
