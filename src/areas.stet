@@ -301,6 +301,7 @@ fn kept_whole(register: Register, map_date: Date, method: Method) -> List<Bool> 
     district => method is :group or not can_be_shared_out(district, map_date)
   )
   for id, district in register.districts {
+    // The prover can find these, but they show why one pass is enough: links only lead forward.
     invariant is_whole.size == register.districts.size
     invariant every k in 0..is_whole.size {
       is_whole[k] or may_share_out(register.districts[k], map_date, method)

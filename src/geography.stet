@@ -34,7 +34,6 @@ pub fn Geography.districts(self, date: Date) -> Map<Code, Text> {
   )
   var names = Map<Code, Text>()
   for at, page in pages {
-    invariant every done in pages[..at] { has_rows(names, done.districts) }
     invariant names.size == pages[..at].sum(done => done.districts.size)
 
     for i, row in page.districts {

@@ -272,7 +272,6 @@ fn apply_day(
     // Until the day is over, `current` only has older districts, and `started` has the new ones.
     invariant lists_living(current, districts, 0, count)
       and lists_living(started, districts, count, districts.size)
-    invariant weights_add_up(districts)
     invariant changed_by(districts, date)
     invariant keeps_history(old districts, districts)
     invariant links_come_from(districts, transfers)

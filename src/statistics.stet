@@ -63,10 +63,6 @@ pub fn Statistics.release(self, series: Str, year: Int) -> Release {
   boundaries_on = pages[0].boundaries_on
   var figures = Map<Code, Figure>()
   for at, page in pages {
-    invariant every done in pages[..at] {
-      done.boundaries_on == boundaries_on and has_rows(figures, done.figures)
-    }
-
     invariant figures.size == pages[..at].sum(done => done.figures.size)
 
     if page.boundaries_on != boundaries_on {
