@@ -4,7 +4,18 @@
 - **Which services?** SPEC.md names none, so README.md defines a small JSON API for each. A real
   agency's API would need an adapter.
 - **What if a split has no published weights, and estimates were asked for?** Nothing is guessed.
-  Its pieces stay together as a group, and the rest of the map is still estimated.
+  Its pieces stay together as a group, and the rest of the map is still estimated. That holds even
+  if they merge again and are later split with weights. Estimating that later split would give
+  smaller areas, with no guess, but more figures that aren't exact.
+- **How far may a split's weights miss 1?** By 0.02, however many pieces it has. So a lost sliver
+  can pass for rounding, as in 0.49 + 0.49, while eight pieces of 0.13 are refused, even without
+  `--estimate`. The allowance could follow the number of pieces and the places that the service
+  publishes. A district's only change gets none, so a weight of 0.999 there is refused.
+- **Should a new name for a code stop the run?** It's taken as a renaming. So if a code is reused or
+  swapped and the register doesn't say so, different land is compared as `exact`. Refusing, or a
+  footnote, would show up some of those, but would flag every real renaming too.
+- **Is it enough for a footnote to show that an incomplete row has an estimate?** A row has one
+  status, so an estimated base beside a withheld count is `incomplete`. A new column could say both.
 - **Does a piece whose weight is 0 need its source's withheld figure?** It's taken to, since the
   weight is only an estimate. So its total is incomplete.
 - **Can a count be negative,** as net additions to housing can? It's refused, because services also
@@ -13,7 +24,8 @@
   from nowhere or vanishes is refused.
 
 ## Rules that must always hold
-1. Each area in the table is the same land in every year, and no group is larger than it has to be.
+1. Each area in the table is the same land in every year, and no group is larger than it has to be,
+   given that a split without weights is never shared out.
 2. A figure goes to the district that had its code on its date, and never to another that had the
    same code earlier or later.
 3. Sharing out a count never makes or loses a home: the whole shares add up exactly to their source.
@@ -23,9 +35,9 @@
 7. If a service fails, or the services contradict each other, I get an error and no table.
 
 ## Other rules
-- A figure that's marked as withheld is withheld, even if it comes with a count.
+- A figure that's marked as withheld is withheld, whatever stands in for its count.
 - A district that a year's figures leave out, or give no count, makes its totals incomplete. A whole
-  year that the service doesn't have is an error.
+  year that the service doesn't have, or for which it lists no figures, is an error.
 - Weights only lead forward in time. Changes after `--map-date` are grouped, even with `--estimate`.
 - Weights are rounded to nine places, and multiplied along a chain of changes to 18. A count is
   rounded once, at the end, and if remainders are equal to 18 places, the earlier area's goes up.

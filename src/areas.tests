@@ -67,6 +67,13 @@ test "a split that lacks a weight stays a group, through its later splits too" {
   expect areas_in(register, 2020, :estimate) == "C+E+F X Y"
 }
 
+// A smaller grouping exists here, since M has all of A's land. NOTES.md asks the owner about it.
+test "a split that lacks a weight stays a group, even once its pieces have rejoined" {
+  register =
+    history("A", ["2016 A B", "2016 A C", "2017 B M", "2017 C M", "2018 M X 0.5", "2018 M Y 0.5"])
+  expect areas_in(register, 2020, :estimate) == "X+Y"
+}
+
 test "changes after the map's date are never estimated" {
   register = history("A B", ["2016 A X 0.5", "2016 A Y 0.5", "2018 Y M 1", "2018 B M 1"])
   expect areas_in(register, 2017, :estimate) == "B+Y X"
