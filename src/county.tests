@@ -1,0 +1,121 @@
+// These tests run the whole command on counties that are written out in full. Each has figures for
+// 2015 and 2016, on the boundaries of that year's last day.
+import csv
+import json { Json }
+import server/scenarios {
+  CommandResult, FakeResponse, PeerRequest, Peers, peer_address, run_command,
+}
+import ./main
+
+with scenarios
+
+data Place is Json { code: Text, name: Text, homes: Int = 101, people: Int = 1000 }
+
+// A change is written as "2016-04-01 A B", or with a weight as "2016-04-01 A B 0.25".
+data County { in_2015: List<Place>, in_2016: List<Place>, changes: List<Text> = [] }
+
+fn County.places(self, year: Str) -> [Place] {
+  if year == "2015" { @in_2015 } else { @in_2016 }
+}
+
+fn County.figures_page(self, series: Str, year: Str) -> Text {
+  rows = @places(year).map(place => {
+    count = if series == "homes" { place.homes } else { place.people }
+    `{"code":"` + place.code + `","count":` + "{count}\}"
+  })
+
+  `{"boundaries_on":"` + year + `-12-31","figures":[` + rows.join(",") + "]\}"
+}
+
+data ChangeRow is Json { date: Text, from: Text, to: Text, weight: F64? }
+
+fn change_row(change: Str) -> ChangeRow {
+  words = change.words().list()
+  weight = words.get(3).map(word => word.to_float() else panic("that's a weight"))
+  ChangeRow { date: words[0], from: words[1], to: words[2], weight }
+}
+
+shared type Services { county: County }
+
+Services is Peers {
+  fn respond(edit self, request: PeerRequest) -> FakeResponse {
+    query = request.query
+    body = match request.route {
+      ["GET", "figures"] => @county.figures_page(query["series"], query["year"])
+      ["GET", "districts"] =>
+        `{"districts":` + json.encode(copy @county.places(query["on"][..4])) + "\}"
+      ["GET", "changes"] =>
+        `{"changes":` + json.encode(@county.changes.map(change => change_row(change))) + "\}"
+      else => return FakeResponse { status: 404 }
+    }
+
+    FakeResponse { body }
+  }
+}
+
+fn County.run(self, flags: Str = "") -> CommandResult {
+  var result = CommandResult {}
+  with Peers = Services { county: self } {
+    variables: [Str] = [
+      "STATISTICS_URL={peer_address("statistics")}",
+      "GEOGRAPHY_URL={peer_address("geography")}",
+    ]
+    scenarios.run(main.main, autostart: false, settings: variables, () => {
+      result = run_command("homes --from 2015 --to 2016 {flags}")
+    })
+  }
+
+  result
+}
+
+// The cells of the table's rows for 2015.
+fn County.first_rows(self, flags: Str = "") -> List<List<Text>> {
+  run = @run(flags)
+  expect run.exit_code == 0
+  csv.rows(run.stdout, ',').filter(row => row[3] == "2015")
+}
+
+// ## Weights
+
+// Ash (A) splits into P1, P2 and so on, with a piece for each of these weights.
+fn split_by(weights: Str) -> County {
+  var county = County { in_2015: [Place { code: "A", name: "Ash" }], in_2016: [] }
+  for i, weight in weights.words().list() {
+    county.in_2016.push(Place { code: "P{i + 1}", name: "Piece {i + 1}" })
+    county.changes.push("2016-04-01 A P{i + 1} {weight}")
+  }
+
+  county
+}
+
+test "a split is refused if rounding can't explain its total, or that's 0" {
+  (weights, total) = each(
+    (Text("0.612 0.371"), "0.983"),
+    ("0.49 0.49", "0.98"),
+    ("0.51 0.51", "1.02"),
+    ("0.333 0.333 0.332", "0.998"),
+    ("0.13 ".repeat(7) + "0.14", "1.05"),
+    ("0 ".repeat(200), "0"),
+  )
+  stderr = "oldfigures: the register of boundary changes doesn't add up: "
+    + "the weights for A on 2016-04-01 add up to {total}, not 1\n"
+  expect split_by(weights).run(each("", "--estimate")) == CommandResult { exit_code: 1, stderr }
+}
+
+test "a split is accepted if rounding explains its total" {
+  weights = each(
+    "0.13 0.88",
+    "0.5 0.49",
+    "0.99 0.0051",
+    "0.333 0.333 0.333",
+    "0.33333334 0.33333334 0.33333334",
+  )
+  expect split_by(weights).run(each("", "--estimate")).exit_code == 0
+}
+
+test "eighths that are rounded to 0.13 are grouped, or shared out" {
+  county = split_by("0.13 ".repeat(8))
+  expect county.first_rows().map(row => row[0]) == ["group P1"]
+  expect county.first_rows("--estimate").map(row => "{row[0]}={row[4]}").join(" ")
+    == "P1=13 P2=13 P3=13 P4=13 P5=13 P6=12 P7=12 P8=12"
+}
