@@ -63,14 +63,24 @@ pub spec fn land_passes_on(districts: [District]) -> Bool {
   }
 }
 
+// Half a unit in a weight's last place, in billionths. It's taken to have from two to six places.
+pub spec fn half_unit(billionths: Int) -> Int {
+  if billionths % 10_000_000 == 0 { return 5_000_000 }
+  if billionths % 1_000_000 == 0 { return 500_000 }
+  if billionths % 100_000 == 0 { return 50_000 }
+  if billionths % 10_000 == 0 { return 5_000 }
+  500
+}
+
 // **No piece is lost.** If a district has all its weights, they account for all its land. Only a
-// split's weights can be rounded, so only they may miss 1, and by at most 0.02.
+// split's weights can be rounded, so only they may miss 1, and by no more than rounding explains.
 pub spec fn account_for_all(weights: [Weight?]) -> Bool {
   billionths = weights.sum(weight => weight?.units else 0)
+  rounding = weights.sum(weight => half_unit(weight?.units else 0))
   weights.size == 0
     or weights.has(none)
     or billionths == 1_000_000_000
-    or (weights.size > 1 and 980_000_000 <= billionths <= 1_020_000_000)
+    or (weights.size > 1 and billionths > 0 and -rounding <= billionths - 1_000_000_000 <= rounding)
 }
 
 pub spec fn weights_add_up(districts: [District]) -> Bool {
@@ -371,7 +381,9 @@ fn start_successors(
 
 // Checks all the transfers out of one district, which are in order of their targets.
 fn check_outflow(outflow: [Transfer]) {
-  claim if succeeds { account_for_all(outflow.map(transfer => transfer.weight)) }
+  spec adds_up = account_for_all(outflow.map(transfer => transfer.weight))
+  spec has_repeat = any i in 1..outflow.size { outflow[i].to == outflow[i - 1].to }
+  claim succeeds == (adds_up and not has_repeat)
 
   first = outflow[0]
   for i in 1..outflow.size {

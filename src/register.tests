@@ -43,6 +43,50 @@ test "weights may be rounded or unpublished, but can't lose a piece" {
   expect history("A", ["2016 A B 0.4"]) fails Contradiction.bad_weights("A", _, _)
 }
 
+// The weights are in billionths.
+fn accepts_split(weights: [Int]) -> Bool {
+  lines = List.filled_by(weights.size, i => "2016 A P{i} {Fraction.units(weights[i])}")
+  _ = history("A", lines.map(line => line[..])) catch :bad_weights(_, _, _) { return false }
+  true
+}
+
+type Places = Int where 1 <= it <= 9
+type Digits = Int where 0 <= it < 100_000_000  // the billionths of a weight that's under 0.1
+type Nudge = Int where -2 <= it <= 2
+
+fn cut_to(places: Places, billionths: Int) -> Int { billionths - billionths % 10.pow(9 - places) }
+
+// Goes by the digits that a weight is written with.
+fn half_of_last_digit(billionths: Int) -> Int {
+  digits = Fraction.units(billionths).text().without_trailing_zeros().cut('.').1 else ""
+  5 * 10.pow(8 - digits.size.clamp(2, 6))
+}
+
+test "a split is accepted just when rounding explains its total" (
+  first: (Places, Digits),
+  more: List<(Places, Digits)>,
+  places: Places,
+  nudge: Nudge,
+) {
+  var weights =
+    ([first] + more.first_items(7)).map(((its_places, digits)) => cut_to(its_places, digits))
+
+  // The last weight takes the total close to one end of what's allowed.
+  miss = weights.sum(half_of_last_digit) + half_of_last_digit(10.pow(9 - places))
+  last = cut_to(places, 1_000_000_000 + each(-miss, miss) - weights.sum())
+  weights.push((last + nudge * 10.pow(9 - places)).clamp(0, 1_000_000_000))
+
+  is_explained = (weights.sum() - 1_000_000_000).abs() <= weights.sum(half_of_last_digit)
+  expect accepts_split(weights) == is_explained
+}
+
+test "equal pieces are accepted however they're rounded, unless it's to 0" {
+  pieces = each(2, 3, 7, 8, 40, 66, 200, 201)
+  places = Places(each(2..10))
+  weight = cut_to(places, 1_000_000_000 / pieces + 10.pow(9 - places) / 2)
+  expect accepts_split(List.filled(pieces, weight)) == (weight > 0)
+}
+
 test "a district's only change has to take all of its land" {
   // The register has lost "2016 A B 0.02" and "2016 B B", and the codes in use don't show it.
   expect history("A B", ["2016 A A 0.98"]) fails Contradiction.bad_weights("A", _, _)
