@@ -7,10 +7,6 @@
   Its pieces stay together as a group, and the rest of the map is still estimated. That holds even
   if they merge again and are later split with weights. Estimating that later split would give
   smaller areas, with no guess, but more figures that aren't exact.
-- **How far may a split's weights miss 1?** By 0.02, however many pieces it has. So a lost sliver
-  can pass for rounding, as in 0.49 + 0.49, while eight pieces of 0.13 are refused, even without
-  `--estimate`. The allowance could follow the number of pieces and the places that the service
-  publishes. A district's only change gets none, so a weight of 0.999 there is refused.
 - **Should a new name for a code stop the run?** It's taken as a renaming. So if a code is reused or
   swapped and the register doesn't say so, different land is compared as `exact`. Refusing, or a
   footnote, would show up some of those, but would flag every real renaming too.
@@ -33,6 +29,7 @@
 5. A rate is worked out from the counts in its own row, and never from other rates.
 6. Nothing is estimated unless I ask, and every estimate says that it is one.
 7. If a service fails, or the services contradict each other, I get an error and no table.
+8. A split's weights are accepted just when rounding explains their total, and that total isn't 0.
 
 ## Other rules
 - A figure that's marked as withheld is withheld, whatever stands in for its count.

@@ -13,9 +13,6 @@ pub fn is_code(text: Str) -> Bool { not text.is_empty() and text.bytes.all(byte 
 pub type Fraction = Decimal(9)
 pub type Weight = Fraction where 0 <= it <= 1
 
-// A split's weights are rounded, so they may miss 1 by this much. A wider gap means a lost piece.
-const weight_tolerance: Fraction = 0.02
-
 // On `date`, land passed from the district that had the code `from` until then, to the one that has
 // the code `to` from then on.
 pub data Transfer { date: Date, from: Code, to: Code, weight: Weight? = none }
@@ -393,11 +390,24 @@ fn check_outflow(outflow: [Transfer]) {
   }
 
   weights = outflow.filter_map(transfer => transfer.weight)
+  if weights.size < outflow.size { return }
+  proof sums_of_weights(outflow)
+
   total: Fraction = weights.sum()
-  tolerance: Fraction = if outflow.size > 1 { weight_tolerance } else { 0 }
-  if weights.size == outflow.size and (total - 1).abs() > tolerance {
+  tolerance = if weights.size > 1 { weights.sum(max_rounding) } else { 0 }
+  if total == 0 or (total - 1).abs().units > tolerance {
     fail Contradiction.bad_weights(first.from, first.date, total)
   }
+}
+
+// How far rounding may have moved a published weight, in billionths. Trailing zeros may have been
+// dropped, so it counts as having at least two places. Places after the sixth aren't relied on.
+fn max_rounding(weight: Weight) -> Int {
+  claim result == half_unit(weight.units)
+
+  var last_place = 10_000_000
+  while last_place > 1000 and weight.units % last_place != 0 { last_place /= 10 }
+  last_place / 2
 }
 
 // ## Reading and checking it

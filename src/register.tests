@@ -35,8 +35,8 @@ test "a register that contradicts itself is refused" {
 }
 
 test "weights may be rounded or unpublished, but can't lose a piece" {
-  expect codes_in(history("A", ["2016 A B 0.49", "2016 A C 0.49"]), 2016) == "B C"
-  expect codes_in(history("A", ["2016 A B 0.51", "2016 A C 0.51"]), 2016) == "B C"
+  expect codes_in(history("A", ["2016 A B 0.5", "2016 A C 0.49"]), 2016) == "B C"
+  expect codes_in(history("A", ["2016 A B 0.5", "2016 A C 0.51"]), 2016) == "B C"
   expect codes_in(history("A", ["2016 A B 0.4", "2016 A C"]), 2016) == "B C"
   expect history("A", ["2016 A B 0.49", "2016 A C 0.489"]) fails Contradiction.bad_weights(_, _, _)
   expect history("A", ["2016 A B 0.51", "2016 A C 0.511"]) fails Contradiction.bad_weights(_, _, _)

@@ -76,3 +76,20 @@ proof fn days_cover(transfers: [Transfer]) {
 
   if transfers.size > 0 { days_cover(transfers[days[0].size..]) }
 }
+
+// If every transfer has a weight, `check_outflow` adds up what `account_for_all` does.
+proof fn sums_of_weights(outflow: [Transfer]) {
+  require every transfer in outflow { transfer.weight is not none }
+
+  spec weights = outflow.filter_map(transfer => transfer.weight)
+  spec listed = outflow.map(transfer => transfer.weight)
+  claim weights.size == listed.size
+  claim weights.sum(weight => weight.units) == listed.sum(weight => weight?.units else 0)
+  claim listed.sum(weight => weight?.units else 0) >= 0
+  claim weights.sum(weight => half_unit(weight.units))
+    == listed.sum(weight => half_unit(weight?.units else 0))
+
+  decreases outflow.size
+
+  if outflow.size > 0 { sums_of_weights(outflow[..outflow.size - 1]) }
+}
