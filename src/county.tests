@@ -119,3 +119,72 @@ test "eighths that are rounded to 0.13 are grouped, or shared out" {
   expect county.first_rows("--estimate").map(row => "{row[0]}={row[4]}").join(" ")
     == "P1=13 P2=13 P3=13 P4=13 P5=13 P6=12 P7=12 P8=12"
 }
+
+// ## Names that change with no change recorded
+
+const map_line = "oldfigures: the table is for a map of the districts on 2016-12-31\n"
+
+// Ash and Birch exchange their codes.
+fn swapped(changes: List<Text>) -> County {
+  County {
+    in_2015: [
+      Place { code: "A", name: "Ash", homes: 100 },
+      Place { code: "B", name: "Birch", homes: 10 },
+    ],
+    in_2016: [
+      Place { code: "B", name: "Ash", homes: 100 },
+      Place { code: "A", name: "Birch", homes: 10 },
+    ],
+    changes,
+  }
+}
+
+test "a swap that isn't recorded keeps its table, and gets a warning for each code" {
+  stdout = """
+    area,name,districts,year,count,base,rate,status,footnote
+    A,Birch,A,2015,100,1000,100.00,exact,
+    A,Birch,A,2016,10,1000,10.00,exact,
+    B,Ash,B,2015,10,1000,10.00,exact,
+    B,Ash,B,2016,100,1000,100.00,exact,
+
+    """
+  stderr = """
+    oldfigures: check A: it is Ash on 2015-12-31 and Birch on 2016-12-31, with no change recorded
+    oldfigures: check B: it is Birch on 2015-12-31 and Ash on 2016-12-31, with no change recorded
+    {map_line}
+    """
+  expect swapped([]).run(each("", "--estimate")) == CommandResult { stdout, stderr }
+
+  // A change on the first date was over before that date's list was made.
+  expect swapped(["2015-12-31 A B", "2015-12-31 B A"]).run() == CommandResult { stdout, stderr }
+}
+
+test "a swap that's recorded gets no warning" {
+  expect swapped(["2016-12-31 A B", "2016-12-31 B A"]).run().stderr == map_line
+}
+
+test "there are no warnings without a table" {
+  run = swapped([]).run("--out nowhere/new.csv")
+  expect run.exit_code == 4 and not run.stderr.contains("check")
+}
+
+test "a warning is one whole line, whatever is in a name" {
+  long = "Ash ".repeat(2000)
+  (name, shown) = each(
+    (long, long),
+    ("ash", "ash"),
+    ("Ash ", "Ash "),
+    ("", ""),
+    (`Åsh "Vale"`, `Åsh "Vale"`),
+    ("Ash\r\nVale", `Ash\x0d\x0aVale`),
+    ("Ash\u{2028}\u{85}\u{1b}[2J", `Ash\xe2\x80\xa8\xc2\x85\x1b[2J`),
+  )
+  county = County {
+    in_2015: [Place { code: "A", name: "Ash" }],
+    in_2016: [Place { code: "A", name }],
+  }
+
+  expect county.run().stderr
+    == "oldfigures: check A: it is Ash on 2015-12-31 and {shown} on 2016-12-31, "
+      + "with no change recorded\n{map_line}"
+}
