@@ -29,8 +29,9 @@ const first_year = 2020
 data World {
   plots: [Plot; 6],
   years: Years,
-  asked_era: Era?,   // which --map-date names
-  unweighted: Era?,  // whose changes have no weights
+  asked_era: Era?,                    // which --map-date names
+  unweighted: Era?,                   // whose changes have no weights
+  undated: [Era?; 2] = [none, none],  // whose districts have no year in their names
 }
 
 fn first_day(era: Int) -> Text { "{2015 + era}-01-01" }
@@ -55,6 +56,11 @@ fn World.district(self, era: Int, code: Str) -> List<Plot> {
   @plots.filter(plot => plot.code(era) == code)
 }
 
+// Whether a code has just the same plots in the next era.
+fn World.keeps_its_land(self, era: Int, code: Str) -> Bool {
+  @plots.all(plot => (plot.code(era) == code) == (plot.code(era + 1) == code))
+}
+
 // The fraction of a district's plots that have the code `to` in the next era.
 fn World.weight(self, era: Int, from: Str, to: Str) -> F64 {
   land = @district(era, from)
@@ -72,12 +78,14 @@ fn object(fields: [Text]) -> Text { "\{{fields.join(",")}\}" }
 fn text_field(name: Str, value: Str) -> Text { "\"{name}\":\"{value}\"" }
 fn list_field(name: Str, rows: [Text]) -> Text { "\"{name}\":[{rows.join(",")}]" }
 
-// Every district is renamed each year, so a name shows which date's list it came from.
-fn name_of(code: Str, era: Int) -> Text { "{code} of {2015 + era}" }
+// A district is usually renamed each year, so that a name shows which date's list it came from.
+fn World.name_of(self, code: Str, era: Int) -> Text {
+  if @undated.has(era) { "Old {code}" } else { "{code} of {2015 + era}" }
+}
 
-fn districts_page(codes: [Text], era: Int) -> Text {
+fn World.districts_page(self, codes: [Text], era: Int) -> Text {
   rows =
-    codes.map(code => object([text_field("code", code), text_field("name", name_of(code, era))]))
+    codes.map(code => object([text_field("code", code), text_field("name", @name_of(code, era))]))
   object([list_field("districts", rows)])
 }
 
@@ -87,7 +95,7 @@ fn World.changes_page(self, after: Str, through: Str) -> Text {
     date = first_day(era + 1)
     if not after < date <= through { continue }
     for from in @codes(era) {
-      if @plots.all(plot => (plot.code(era) == from) == (plot.code(era + 1) == from)) { continue }
+      if @keeps_its_land(era, from) { continue }
       for to in @codes(era + 1).filter(code => @weight(era, from, code) > 0.0) {
         var fields: List<Text> = [
           text_field("date", date),
@@ -141,7 +149,7 @@ Agency is Peers {
         era = [1, 2, 3].count(later => first_day(later) <= query["on"])
         var codes = @world.codes(era)
         if @stray == era { codes.push("z") }
-        districts_page(codes, era)
+        @world.districts_page(codes, era)
       }
       ("geography", ["GET", "changes"]) => @world.changes_page(query["after"], query["through"])
       else => return FakeResponse { status: 404 }
@@ -252,6 +260,27 @@ fn World.reach(self, era: Int, from: Str, target: Str) -> F64 {
   total
 }
 
+// A line for each code whose name changes between two eras in use, while its land doesn't.
+fn World.warnings(self) -> List<Text> {
+  used = Set.of(@figure_eras() + [@map_era()]).keys().sorted()
+  var lines = List<Text>()
+  for letter in Letter.all {
+    code = letter.name
+    for i in 1..used.size {
+      (from, to) = (used[i - 1], used[i])
+      is_steady = [0, 1, 2].all(era => not from <= era < to or @keeps_its_land(era, code))
+      if @codes(from).has(code) and is_steady and @name_of(code, from) != @name_of(code, to) {
+        lines.push(
+          "oldfigures: check {code}: it is {@name_of(code, from)} on {first_day(from)} "
+            + "and {@name_of(code, to)} on {first_day(to)}, with no change recorded"
+        )
+      }
+    }
+  }
+
+  lines
+}
+
 // ## Tests
 
 // Each of the areas has to have a row for each year, in order, with its name on the map's date.
@@ -259,7 +288,7 @@ fn World.expect_areas(self, rows: [Row], areas: [Text]) {
   expect rows.map(row => (row.districts, row.year))
     == areas.flat_map(area => @year_numbers().map(year => (area, year)))
   for row in rows {
-    expect row.name.starts_with(name_of(row.districts.cut(' ').0, @map_era()))
+    expect row.name.starts_with(@name_of(row.districts.cut(' ').0, @map_era()))
   }
 }
 
@@ -360,13 +389,20 @@ test "with --by-district, each district has its own name and its area's rows" (w
   for rows in by_area.chunks(world.years.size) {
     for code in rows[0][2].words() {
       for row in rows {
-        heading: List<Text> = [code, name_of(code, world.map_era()), row[0]]
+        heading: List<Text> = [code, world.name_of(code, world.map_era()), row[0]]
         expected.push(heading + row[3..])
       }
     }
   }
 
   expect csv.rows(world.run("{flag} --by-district").stdout, ',')[1..] == expected
+}
+
+test "each new name with no change recorded gets a warning, and nothing else does" (world: World) {
+  run = world.run(each("", "--estimate"))
+  map_line = "oldfigures: the table is for a map of the districts on {first_day(world.map_era())}\n"
+  expect run.exit_code == 0
+  expect run.stderr == (world.warnings() + [map_line]).join("\n")
 }
 
 // ## The choice of dates
@@ -396,9 +432,10 @@ test "the list of districts is checked on every date that's used, and no other" 
 
 test "a district that was renamed has its name of the map's date" {
   era = Era(each(0..4))
-  for row in quiet_world([(0, 2), (2, 0)], era).rows(each(Method.all)) {
-    expect row.name == name_of("a", era)
-    expect row.footnote == "The homes figure was withheld for {name_of("a", era)} (a)."
+  world = quiet_world([(0, 2), (2, 0)], era)
+  for row in world.rows(each(Method.all)) {
+    expect row.name == world.name_of("a", era)
+    expect row.footnote == "The homes figure was withheld for {world.name_of("a", era)} (a)."
   }
 }
 
