@@ -7,9 +7,6 @@
   Its pieces stay together as a group, and the rest of the map is still estimated. That holds even
   if they merge again and are later split with weights. Estimating that later split would give
   smaller areas, with no guess, but more figures that aren't exact.
-- **Should a new name for a code stop the run?** It's taken as a renaming. So if a code is reused or
-  swapped and the register doesn't say so, different land is compared as `exact`. Refusing, or a
-  footnote, would show up some of those, but would flag every real renaming too.
 - **Is it enough for a footnote to show that an incomplete row has an estimate?** A row has one
   status, so an estimated base beside a withheld count is `incomplete`. A new column could say both.
 - **Does a piece whose weight is 0 need its source's withheld figure?** It's taken to, since the
@@ -30,6 +27,8 @@
 6. Nothing is estimated unless I ask, and every estimate says that it is one.
 7. If a service fails, or the services contradict each other, I get an error and no table.
 8. A split's weights are accepted just when rounding explains their total, and that total isn't 0.
+9. A code that changes its name between the dates used, with no change recorded, never passes in
+   silence.
 
 ## Other rules
 - A figure that's marked as withheld is withheld, whatever stands in for its count.
@@ -46,4 +45,7 @@
 - A name or a footnote lists up to four districts. Of more, it lists three and counts the rest.
 - A cell that a spreadsheet would run as a formula gets a `'` in front.
 - Up to four calls are made at once. Each is tried up to three times, for 30 seconds each.
-- After the table is written, a line on standard error gives the map's date.
+- A change from a code to itself counts as recorded, so that code's new name gets no warning.
+- In a warning, line breaks and other characters that a terminal would act on are escaped, as in
+  `\x0a`. Tabs are kept, and no name is cut short.
+- After the table and any warnings are written, a line on standard error gives the map's date.

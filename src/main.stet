@@ -13,6 +13,7 @@ import ./areas { Method }
 import ./figures { Release, UnknownDistrict }
 import ./geography { Geography }
 import ./register { Contradiction, Register }
+import ./renamings { Renaming }
 import ./report
 import ./service
 import ./statistics { Statistics }
@@ -80,8 +81,13 @@ fn fetch_years(publisher: Statistics, options: Options) -> List<report.Year> {
 }
 
 // Returns the register from the first of these dates to the last, checked against each date's list
-// of districts. If a district was renamed, its name is that of the map's date.
-fn fetch_register(surveyor: Geography, figure_dates: [Date], map_date: Date) -> Register {
+// of districts. If a district was renamed, its name is that of the map's date. Also returns the
+// renamings, which may hide changes that the register lacks.
+fn fetch_register(
+  surveyor: Geography,
+  figure_dates: [Date],
+  map_date: Date,
+) -> (Register, List<Renaming>) {
   // **Every date is checked,** against its own list. The map's is last, so its names are kept.
   claim if succeeds {
     every date in figure_dates + [map_date] {
@@ -107,6 +113,23 @@ fn fetch_register(surveyor: Geography, figure_dates: [Date], map_date: Date) -> 
         and (figure_dates + [map_date]).has(after)
         and (figure_dates + [map_date]).has(through)
     }
+  }
+
+  // Names are compared on just those dates, by their own lists and the register's changes.
+  claim if succeeds {
+    any renamings.find returned found { found == result.1 }
+  }
+
+  claim before renamings.find(compared, names, changes) {
+    (every date in figure_dates + [map_date] { compared.has(date) })
+      and (every date in compared { (figure_dates + [map_date]).has(date) })
+      and names.size == compared.size
+      and (every i, date in compared {
+        any Geography.districts(_, on) returned listed {
+          on == date and identical(listed, names[i])
+        }
+      })
+      and register.replay(transfers: changes) returned _
   }
 
   dates = Set.of(figure_dates).keys().filter(date => date != map_date).sorted() + [map_date]
@@ -136,11 +159,16 @@ fn fetch_register(surveyor: Geography, figure_dates: [Date], map_date: Date) -> 
       history.confirm(date, lists[i])
     }
 
-    history
+    (history, renamings.find(dates, lists, transfers))
   } catch e {
     reason = system.unquoted_line(e.message())
     fail Failure.contradiction("the register of boundary changes doesn't add up: {reason}")
   }
+}
+
+// Line breaks and control characters in a name are escaped, so each warning is one line.
+fn warn(renaming: Renaming) {
+  Log.line("oldfigures: {system.unquoted_line(renaming.message())}")
 }
 
 // The table is the only file that's touched.
@@ -155,13 +183,21 @@ fn run(options: Options) {
   claim if succeeds { io.save_or_print returned _ }
   claim never uses Stdout except [io.save_or_print]
 
+  // **No renaming passes in silence.** Each gets its warning, once the table is written.
+  claim before warn(_) { io.save_or_print returned _ }
+  claim if succeeds {
+    any fetch_register returned fetched {
+      every renaming in fetched.1 { warn(renaming) called }
+    }
+  }
+
   // Estimates are made just when they're asked for, and rates have the scale that was. The register
   // was checked for the map's date, and for that of every release, and no others.
   claim before report.csv_table(history, years, style) {
     (style.method is :estimate) == options.estimate
       and style.scale == options.scale
       and any fetch_register(_, dates, map_date) returned fetched {
-        fetched == history
+        fetched.0 == history
           and map_date == style.map_date
           and (if options.map_date is some(asked) {
             map_date == asked
@@ -184,7 +220,7 @@ fn run(options: Options) {
   years = fetch_years(publisher, options)
   dates = years.map(year => year.counts.boundaries_on) + years.map(year => year.bases.boundaries_on)
   map_date = options.map_date else dates.max() else panic("there's at least one year")
-  history = fetch_register(surveyor, dates, map_date)
+  (history, renamed) = fetch_register(surveyor, dates, map_date)
 
   method: Method = if options.estimate { :estimate } else { :group }
   style = report.Style { map_date, method, scale: options.scale, by_district: options.by_district }
@@ -194,6 +230,12 @@ fn run(options: Options) {
 
   io.save_or_print(options.out?.path(), add => add(text)) catch e {
     fail Failure.not_written("can't write the table: {e}")
+  }
+
+  for at, renaming in renamed {
+    invariant every done in renamed[..at] { warn(done) called }
+
+    warn(renaming)
   }
 
   Log.line("oldfigures: the table is for a map of the districts on {map_date}")

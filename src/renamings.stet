@@ -1,0 +1,114 @@
+// Finds the codes whose names change with no boundary change recorded. Each may just have been
+// renamed, but an unrecorded swap or reuse of a code looks the same, so the user has to check.
+import time { Date }
+import ./register { Code, Transfer }
+
+pub data Renaming { code: Code, earlier: Date, old_name: Text, later: Date, new_name: Text }
+
+pub fn Renaming.message(self) -> Text {
+  "check {@code}: it is {@old_name} on {@earlier} and {@new_name} on {@later}, "
+    + "with no change recorded"
+}
+
+// A change leaves the code after the earlier date, and through the later one.
+pub spec fn has_change(code: Code, earlier: Date, later: Date, transfers: [Transfer]) -> Bool {
+  any transfer in transfers { transfer.from == code and earlier < transfer.date <= later }
+}
+
+// The two lists give the code these different names, and no change leaves it in between.
+pub spec fn is_unexplained(
+  renaming: Renaming,
+  old_names: Map<Code, Text>,
+  new_names: Map<Code, Text>,
+  transfers: [Transfer],
+) -> Bool {
+  old_names.get(renaming.code) == renaming.old_name
+    and new_names.get(renaming.code) == renaming.new_name
+    and renaming.old_name != renaming.new_name
+    and not has_change(renaming.code, renaming.earlier, renaming.later, transfers)
+}
+
+// Its dates are neighbors among `dates`, and their lists show it to be unexplained.
+pub spec fn needs_check(
+  renaming: Renaming,
+  dates: [Date],
+  lists: [Map<Code, Text>],
+  transfers: [Transfer],
+) -> Bool {
+  lists.size == dates.size
+    and dates.find(renaming.earlier) is some(i)
+    and dates.find(renaming.later) is some(j)
+    and renaming.earlier < renaming.later
+    and not (any date in dates { renaming.earlier < date < renaming.later })
+    and is_unexplained(renaming, lists[i], lists[j], transfers)
+}
+
+// `lists` has the names on each of the dates, which may be in any order. The result is in order of
+// code, and then of date.
+pub fn find(dates: [Date], lists: [Map<Code, Text>], transfers: [Transfer]) -> List<Renaming> {
+  require lists.size == dates.size
+  require every j in 0..dates.size {
+    every i in 0..j { dates[i] != dates[j] }
+  }
+
+  // **None passes in silence,** and none is made up.
+  claim every renaming: Renaming {
+    result.has(renaming) == needs_check(renaming, dates, lists, transfers)
+  }
+
+  var found = List<Renaming>()
+  for at, earlier in dates {
+    invariant every renaming: Renaming {
+      found.has(renaming)
+        == (dates[..at].has(renaming.earlier) and needs_check(renaming, dates, lists, transfers))
+    }
+
+    later = dates.filter(date => date > earlier).min() else continue
+    next = dates.find(later) else panic("it's one of the dates")
+    found.append(between(earlier, lists[at], later, lists[next], transfers))
+  }
+
+  found.sort_by(renaming => (renaming.code[..], renaming.earlier))
+  found
+}
+
+fn between(
+  earlier: Date,
+  old_names: Map<Code, Text>,
+  later: Date,
+  new_names: Map<Code, Text>,
+  transfers: [Transfer],
+) -> List<Renaming> {
+  claim every renaming: Renaming {
+    result.has(renaming)
+      == (renaming.earlier == earlier
+        and renaming.later == later
+        and is_unexplained(renaming, old_names, new_names, transfers))
+  }
+
+  var changed = Set<Code>()
+  for at, transfer in transfers {
+    invariant every code: Code {
+      changed.has(code) == has_change(code, earlier, later, transfers[..at])
+    }
+
+    if earlier < transfer.date <= later { changed.add(transfer.from) }
+  }
+
+  var found = List<Renaming>()
+  for code, old_name in old_names {
+    invariant every renaming: Renaming {
+      found.has(renaming)
+        == (not _rest.has(renaming.code)
+          and renaming.earlier == earlier
+          and renaming.later == later
+          and is_unexplained(renaming, old_names, new_names, transfers))
+    }
+
+    if new_names.get(code) is some(new_name) and new_name != old_name and not changed.has(code) {
+      found.push(Renaming { code, earlier, old_name, later, new_name })
+    }
+  }
+
+  found
+}
