@@ -67,11 +67,18 @@ test "a split that lacks a weight stays a group, through its later splits too" {
   expect areas_in(register, 2020, :estimate) == "C+E+F X Y"
 }
 
-// A smaller grouping exists here, since M has all of A's land. NOTES.md asks the owner about it.
-test "a split that lacks a weight stays a group, even once its pieces have rejoined" {
+test "a split that lacks a weight needs no group once its pieces have rejoined" {
   register =
     history("A", ["2016 A B", "2016 A C", "2017 B M", "2017 C M", "2018 M X 0.5", "2018 M Y 0.5"])
-  expect areas_in(register, 2020, :estimate) == "X+Y"
+  expect areas_in(register, 2020, :estimate) == "X Y"
+}
+
+test "a count whose pieces have rejoined is rounded as their district's own would be" {
+  register = history("A", [
+    "2016 A B 0.33", "2016 A C 0.33", "2016 A D 0.33", "2017 B M", "2017 C M", "2017 D M",
+    "2018 M X 0.1", "2018 M Y 0.9",
+  ])
+  expect pieces_of(5, register) == pieces_of(5, history("M", ["2018 M X 0.1", "2018 M Y 0.9"]))
 }
 
 test "changes after the map's date are never estimated" {

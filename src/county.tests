@@ -188,3 +188,33 @@ test "a warning is one whole line, whatever is in a name" {
     == "oldfigures: check A: it is Ash on 2015-12-31 and {shown} on 2016-12-31, "
       + "with no change recorded\n{map_line}"
 }
+
+// ## Pieces that rejoin
+
+// Ash (A) splits into B and C without weights, B goes to D, and D splits into Elm and Fir.
+const ash_to_elm_and_fir = County {
+  in_2015: [Place { code: "A", name: "Ash" }],
+  in_2016: [Place { code: "E", name: "Elm" }, Place { code: "F", name: "Fir" }],
+  changes: [
+    "2016-02-01 A B", "2016-02-01 A C", "2016-03-01 B D", "2016-04-01 D E 0.6",
+    "2016-04-01 D F 0.4",
+  ],
+}
+
+test "a split without weights is estimated once its pieces have rejoined" {
+  var county = ash_to_elm_and_fir
+  county.changes.push("2016-03-01 C D")
+  footnote = "The homes figure is estimated from Ash (A), by published weights. "
+    + "The population figure is estimated from Ash (A), by published weights."
+  expect county.first_rows("--estimate").map(row => row.join("|")) == [
+    "E|Elm|E|2015|61|600|101.67|estimated|{footnote}",
+    "F|Fir|F|2015|40|400|100.00|estimated|{footnote}",
+  ]
+  expect county.first_rows().map(row => row[0]) == ["group E"]
+}
+
+test "a split without weights is a group while one piece stays apart" {
+  var county = ash_to_elm_and_fir
+  county.in_2016.push(Place { code: "C", name: "Cedar" })
+  expect county.first_rows("--estimate").map(row => "{row[0]}: {row[2]}") == ["group C: C E F"]
+}
