@@ -47,12 +47,31 @@ pub type Method = group | estimate
 // rounded once, however many changes it goes through.
 pub const all_parts = 1_000_000_000_000_000_000
 
+// All the land of the district `from` has come together in `to` by this date, along with any other
+// land. So every chain of changes out of `from` gets there.
+spec fn goes_whole_to(districts: [District], from: Int, to: Int, date: Date) -> Bool {
+  decreases districts.size - from
+
+  from == to
+    or (0 <= from < to < districts.size
+      and has_ended_by(districts[from], date)
+      and every link in districts[from].links {
+        from < link.to <= to and goes_whole_to(districts, link.to, to, date)
+      })
+}
+
+spec fn has_weights(links: [Link]) -> Bool {
+  every link in links { link.weight is not none }
+}
+
 // Without estimates, no district may be shared out. With them, one may be if it has ended by the
 // map's date, and no weight has to be guessed.
-spec fn may_share_out(district: District, map_date: Date, method: Method) -> Bool {
+spec fn may_share_out(districts: [District], id: Int, map_date: Date, method: Method) -> Bool {
   method is :estimate
-    and has_ended_by(district, map_date)
-    and (district.links.size == 1 or every link in district.links { link.weight is not none })
+    and 0 <= id < districts.size
+    and has_ended_by(districts[id], map_date)
+    and (has_weights(districts[id].links)
+      or any heir in id + 1..districts.size { goes_whole_to(districts, id, heir, map_date) })
 }
 
 // Any way to make the figures comparable. A district is either in a group, along with all that its
@@ -65,7 +84,7 @@ spec fn is_comparable(
 ) -> Bool {
   groups.size == districts.size and every id, district in districts {
     if groups[id] is none {
-      may_share_out(district, map_date, method)
+      may_share_out(districts, id, map_date, method)
     } else {
       every link in district.links { link.to < groups.size and groups[link.to] == groups[id] }
     }
@@ -110,7 +129,7 @@ pub fn lay_out(register: Register, map_date: Date, method: Method) -> Layout {
   // **The same land.** A district that can't be shared out, as none can unless estimates are asked
   // for, lies wholly in one area, and so does all that its land went to.
   claim every id, district in register.districts {
-    if not may_share_out(district, map_date, method) {
+    if not may_share_out(register.districts, id, map_date, method) {
       result.shares[id].size == 1
         and every link in district.links { result.shares[link.to] == result.shares[id] }
     }
@@ -119,6 +138,16 @@ pub fn lay_out(register: Register, map_date: Date, method: Method) -> Layout {
   claim every id, district in register.districts {
     if district.end is not none {
       follows_links(result.shares[id], district.links, result.shares)
+    }
+  }
+
+  // **Together again.** If all of a district's land comes together in another, the two are divided
+  // in just the same way.
+  claim every id in 0..register.districts.size {
+    every heir in id..register.districts.size {
+      if goes_whole_to(register.districts, id, heir, map_date) {
+        result.shares[id] == result.shares[heir]
+      }
     }
   }
 
@@ -284,7 +313,7 @@ fn kept_whole(register: Register, map_date: Date, method: Method) -> List<Bool> 
     if result[id] {
       every link in district.links { result[link.to] }
     } else {
-      may_share_out(district, map_date, method)
+      may_share_out(register.districts, id, map_date, method)
     }
   }
 
@@ -304,7 +333,7 @@ fn kept_whole(register: Register, map_date: Date, method: Method) -> List<Bool> 
     // The prover can find these, but they show why one pass is enough: links only lead forward.
     invariant is_whole.size == register.districts.size
     invariant every k in 0..is_whole.size {
-      is_whole[k] or may_share_out(register.districts[k], map_date, method)
+      is_whole[k] or may_share_out(register.districts, k, map_date, method)
     }
 
     invariant every k in 0..id {

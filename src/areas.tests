@@ -85,3 +85,113 @@ test "changes after the map's date are never estimated" {
   register = history("A B", ["2016 A X 0.5", "2016 A Y 0.5", "2018 Y M 1", "2018 B M 1"])
   expect areas_in(register, 2017, :estimate) == "B+Y X"
 }
+
+// ## Long histories, against a model that follows the land a year at a time
+
+// A year's change. A position counts back from the newest district, so that pieces often meet
+// again.
+type Position = Int where 0 <= it <= 2
+
+type Step =
+  | split(Position, has_weights: Bool)
+  | give(Position, Position, has_weights: Bool)
+  | merge(Position, Position)
+
+type Steps = List<Step> where it.size <= 10
+
+data Change { year: Int, from: Text, to: List<Text>, has_weights: Bool = false }
+
+// It starts with A and B, and never uses a code twice.
+fn changes_of(steps: Steps) -> List<Change> {
+  var living: List<Text> = ["A", "B"], changes = List<Change>()
+  for i, step in steps {
+    year = 2016 + i
+    (left, right) = ("L{year}", "R{year}")
+    match step {
+      :merge(first, second) => {
+        changes.push(Change { year, from: living.remove(first % living.size), to: [right] })
+        if not living.is_empty() {
+          changes.push(Change { year, from: living.remove(second % living.size), to: [right] })
+        }
+      }
+      :split(giver, has_weights) | :give(giver, _, has_weights) => {
+        from = living.remove(giver % living.size)
+        changes.push(Change { year, from, to: [left, right], has_weights })
+        if step is :give(_, taker, _) and not living.is_empty() {
+          changes.push(Change { year, from: living.remove(taker % living.size), to: [right] })
+        }
+
+        living.insert(0, left)
+      }
+    }
+
+    living.insert(0, right)
+  }
+
+  changes
+}
+
+fn register_of(changes: [Change]) -> Register {
+  var lines = List<Text>()
+  for change in changes {
+    for i, to in change.to {
+      weight = if change.has_weights { ["0.33", "0.66"][i] } else { "" }
+      lines.push("{change.year} {change.from} {to} {weight}")
+    }
+  }
+
+  history("A B", lines.map(line => line[..]))
+}
+
+// The districts that have some of a district's land in a later year.
+fn holders(changes: [Change], code: Str, year: Int) -> Set<Text> {
+  var codes = Set.of([Text(code)])
+  for change in changes {
+    if change.year <= year and codes.has(change.from) {
+      codes.retain(held => held != change.from)
+      codes.extend(change.to)
+    }
+  }
+
+  codes
+}
+
+// Each change that can't be estimated ties together all the land that it ever leads to.
+fn model_areas(changes: [Change], map_year: Int) -> Text {
+  on_the_map =
+    holders(changes, "A", map_year).union(holders(changes, "B", map_year)).keys().sorted()
+  var tying = copy on_the_map
+  for change in changes {
+    var can_estimate = change.has_weights and change.year <= map_year
+    for year in change.year..=map_year {
+      if holders(changes, change.from, year).size == 1 { can_estimate = true }
+    }
+
+    if not can_estimate { tying.push(change.from) }
+  }
+
+  ties = tying.map(code => holders(changes, code, 9999))
+  var found = List<Text>()
+  for code in on_the_map {
+    var land = holders(changes, code, 9999)
+    for _ in ties {
+      for tie in ties {
+        if land.has_any(tie) { land.add_all(tie) }
+      }
+    }
+
+    found.push_unique(
+      on_the_map.filter(other => land.has_any(holders(changes, other, 9999))).join("+")
+    )
+  }
+
+  found.join(" ")
+}
+
+test "with estimates, only land that no weights can divide is grouped" (steps: Steps) {
+  changes = changes_of(steps)
+  register = register_of(changes)
+  for map_year in 2015..=2015 + steps.size {
+    expect areas_in(register, map_year, :estimate) == model_areas(changes, map_year)
+  }
+}
