@@ -3,10 +3,6 @@
 ## Open questions
 - **Which services?** SPEC.md names none, so README.md defines a small JSON API for each. A real
   agency's API would need an adapter.
-- **What if a split has no published weights, and estimates were asked for?** Nothing is guessed.
-  Its pieces stay together as a group, and the rest of the map is still estimated. That holds even
-  if they merge again and are later split with weights. Estimating that later split would give
-  smaller areas, with no guess, but more figures that aren't exact.
 - **Is it enough for a footnote to show that an incomplete row has an estimate?** A row has one
   status, so an estimated base beside a withheld count is `incomplete`. A new column could say both.
 - **Does a piece whose weight is 0 need its source's withheld figure?** It's taken to, since the
@@ -17,8 +13,8 @@
   from nowhere or vanishes is refused.
 
 ## Rules that must always hold
-1. Each area in the table is the same land in every year, and no group is larger than it has to be,
-   given that a split without weights is never shared out.
+1. Each area in the table is the same land in every year, and no group is larger than it has to be.
+   No weight is guessed.
 2. A figure goes to the district that had its code on its date, and never to another that had the
    same code earlier or later.
 3. Sharing out a count never makes or loses a home: the whole shares add up exactly to their source.
@@ -35,6 +31,8 @@
 - A district that a year's figures leave out, or give no count, makes its totals incomplete. A whole
   year that the service doesn't have, or for which it lists no figures, is an error.
 - Weights only lead forward in time. Changes after `--map-date` are grouped, even with `--estimate`.
+- A split whose pieces rejoin goes whole to that district even if it has weights. They're still
+  checked, but aren't used.
 - Weights are rounded to nine places, and multiplied along a chain of changes to 18. A count is
   rounded once, at the end, and if remainders are equal to 18 places, the earlier area's goes up.
 - Any transfer of land ties two districts into a group, even if its weight is 0.

@@ -2,6 +2,7 @@
 import decimal
 import graph
 import time { Date }
+import ./heirs { goes_whole_to, is_heir }
 import ./register { District, Link, Register, has_ended_by }
 
 part proofs/areas
@@ -47,19 +48,6 @@ pub type Method = group | estimate
 // rounded once, however many changes it goes through.
 pub const all_parts = 1_000_000_000_000_000_000
 
-// All the land of the district `from` has come together in `to` by this date, along with any other
-// land. So every chain of changes out of `from` gets there.
-spec fn goes_whole_to(districts: [District], from: Int, to: Int, date: Date) -> Bool {
-  decreases districts.size - from
-
-  from == to
-    or (0 <= from < to < districts.size
-      and has_ended_by(districts[from], date)
-      and every link in districts[from].links {
-        from < link.to <= to and goes_whole_to(districts, link.to, to, date)
-      })
-}
-
 spec fn has_weights(links: [Link]) -> Bool {
   every link in links { link.weight is not none }
 }
@@ -101,6 +89,11 @@ spec fn follows_links(own: [Share], links: [Link], shares: [List<Share>]) -> Boo
         link.to < shares.size and reaches(shares[link.to], share.area)
       }
     }
+}
+
+// Its successors are all divided alike, and so is it, as it would be by any weights.
+spec fn matches_successors(own: [Share], links: [Link], shares: [List<Share>]) -> Bool {
+  links.size > 0 and every link in links { link.to < shares.size and shares[link.to] == own }
 }
 
 spec fn weight_of(link: Link) -> Int {
@@ -154,11 +147,9 @@ pub fn lay_out(register: Register, map_date: Date, method: Method) -> Layout {
   // **By the weights.** A district that's in several areas is divided as its successors are.
   claim every id, district in register.districts {
     if result.shares[id].size > 1 {
-      if district.links is [only] {
-        result.shares[id] == result.shares[only.to]
-      } else {
-        follows_weights(result.shares[id], district.links, result.shares)
-      }
+      matches_successors(result.shares[id], district.links, result.shares)
+        or (has_weights(district.links)
+          and follows_weights(result.shares[id], district.links, result.shares))
     }
   }
 
@@ -187,7 +178,8 @@ pub fn lay_out(register: Register, map_date: Date, method: Method) -> Layout {
     }
   }
 
-  is_whole = kept_whole(register, map_date, method)
+  heir_of: List<Size?> = if method is :estimate { heirs.find(register, map_date) } else { [] }
+  is_whole = kept_whole(register, heir_of, map_date, method)
   ties = ties_of(register, is_whole)
   groups = smallest_groups(register.districts.size, ties)
   (areas, area_of_group) = gather(on_map(register, map_date), groups)
@@ -222,18 +214,17 @@ pub fn lay_out(register: Register, map_date: Date, method: Method) -> Layout {
     }
 
     invariant every done in id..shares.size {
-      if not is_whole[done] {
+      if not is_whole[done] and heir_of[done] is none {
         follows_links(shares[done], register.districts[done].links, shares)
       }
     }
 
     invariant every done in id..shares.size {
       if not is_whole[done] {
-        links = register.districts[done].links
-        if links is [only] {
-          shares[done] == shares[only.to]
+        if heir_of[done] is some(heir) {
+          shares[done] == shares[heir]
         } else {
-          follows_weights(shares[done], links, shares)
+          follows_weights(shares[done], register.districts[done].links, shares)
         }
       }
     }
@@ -242,6 +233,8 @@ pub fn lay_out(register: Register, map_date: Date, method: Method) -> Layout {
     shares[id] = if is_whole[id] {
       area = area_of_group.get(groups[id]) else panic("all land is on the map")
       [Share { area, parts: all_parts }]
+    } else if heir_of[id] is some(heir) {
+      shares[heir]
     } else {
       inherited_shares(register.districts[id].links, shares)
     }
@@ -252,6 +245,21 @@ pub fn lay_out(register: Register, map_date: Date, method: Method) -> Layout {
       }
     } by {
       only_successors_matter(shares[done], register.districts[done].links, later, shares)
+    }
+  }
+
+  prove copies_shares(register.districts, is_whole, heir_of, shares, map_date)
+  prove every id in 0..shares.size {
+    every heir in id..shares.size {
+      if goes_whole_to(register.districts, id, heir, map_date) { shares[id] == shares[heir] }
+    }
+  } by {
+    shares_carry(register, is_whole, heir_of, shares, map_date, id, heir)
+  }
+
+  prove every id, district in register.districts {
+    if not is_whole[id] and heir_of[id] is not none {
+      matches_successors(shares[id], district.links, shares)
     }
   }
 
@@ -298,16 +306,21 @@ fn gather(ids: [Size], groups: [Size]) -> (List<Area>, Map<Size, Size>) {
   (areas, area_of_group)
 }
 
-// Whether a district's figures can be passed on to its successors. Weights only lead forward in
-// time, so they can't bring figures back to the map's date.
-fn can_be_shared_out(district: District, map_date: Date) -> Bool {
+// Whether a district's figures can be passed on to its heir, or by weights to its successors.
+// Weights only lead forward in time, so they can't bring figures back to the map's date.
+fn can_be_shared_out(district: District, heir: Size?, map_date: Date) -> Bool {
   district.end is some(end)
     and end <= map_date
-    and (district.links.size == 1 or district.links.all(link => link.weight is not none))
+    and (heir is not none or district.links.all(link => link.weight is not none))
 }
 
 // Says which districts have to lie wholly in one area. If one does, so do all its successors.
-fn kept_whole(register: Register, map_date: Date, method: Method) -> List<Bool> {
+fn kept_whole(register: Register, heir_of: [Size?], map_date: Date, method: Method) -> List<Bool> {
+  proved require if method is :estimate {
+    heir_of.size == register.districts.size
+      and every id, heir in heir_of { is_heir(register.districts, id, heir, map_date) }
+  }
+
   claim result.size == register.districts.size
   claim every id, district in register.districts {
     if result[id] {
@@ -326,8 +339,9 @@ fn kept_whole(register: Register, map_date: Date, method: Method) -> List<Bool> 
     }
   }
 
-  var is_whole = register.districts.map(
-    district => method is :group or not can_be_shared_out(district, map_date)
+  var is_whole = List.filled_by(
+    register.districts.size,
+    id => method is :group or not can_be_shared_out(register.districts[id], heir_of[id], map_date),
   )
   for id, district in register.districts {
     // The prover can find these, but they show why one pass is enough: links only lead forward.
@@ -362,13 +376,7 @@ fn inherited_shares(links: [Link], shares: [List<Share>]) -> List<Share> {
 
   claim divides_land(result)
   claim follows_links(result, links, shares)
-  claim if links is [only] {
-    result == shares[only.to]
-  } else {
-    follows_weights(result, links, shares)
-  }
-
-  if links is [only] { return shares[only.to] }
+  claim follows_weights(result, links, shares)
 
   weights = links.map(link => (link.weight else panic("it can be shared out")).units)
   pieces = decimal.split_by_weights(all_parts, weights) else panic("the weights add up to about 1")

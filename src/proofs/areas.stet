@@ -54,3 +54,57 @@ proof fn only_successors_matter(
 
   claim follows_weights(own, links, after)
 }
+
+// A district has the shares of all its successors if it's kept whole, or else those of any heir.
+spec fn copies_shares(
+  districts: [District],
+  is_whole: [Bool],
+  heir_of: [Size?],
+  shares: [List<Share>],
+  date: Date,
+) -> Bool {
+  is_whole.size == districts.size
+    and shares.size == districts.size
+    and every id, district in districts {
+      if is_whole[id] {
+        every link in district.links { link.to < shares.size and shares[link.to] == shares[id] }
+      } else {
+        id < heir_of.size
+          and is_heir(districts, id, heir_of[id], date)
+          and if heir_of[id] is some(heir) { shares[heir] == shares[id] }
+      }
+    }
+}
+
+// Those equal shares carry along a whole chain of changes.
+proof fn shares_carry(
+  register: Register,
+  is_whole: [Bool],
+  heir_of: [Size?],
+  shares: [List<Share>],
+  date: Date,
+  from: Int,
+  to: Int,
+) {
+  require copies_shares(register.districts, is_whole, heir_of, shares, date)
+  require 0 <= from <= to < shares.size
+  claim if goes_whole_to(register.districts, from, to, date) { shares[from] == shares[to] }
+
+  decreases to - from
+
+  if from < to and goes_whole_to(register.districts, from, to, date) {
+    if is_whole[from] {
+      shares_carry(
+        register,
+        is_whole,
+        heir_of,
+        shares,
+        date,
+        register.districts[from].links[0].to,
+        to,
+      )
+    } else if heir_of[from] is some(heir) {
+      shares_carry(register, is_whole, heir_of, shares, date, heir, to)
+    }
+  }
+}
