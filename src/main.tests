@@ -144,6 +144,18 @@ test "wrong options and missing settings are refused" {
   })
 }
 
+test "a scale that's refused is told its true range" {
+  scenarios.run(main, autostart: false, () => {
+    stderr = "oldfigures: --scale must be from 1 to 4294967295 (see --help)\n"
+    for scale in [-1, 0, 4294967296] {
+      expect run_command("{both_years} --scale={scale}") == CommandResult { exit_code: 2, stderr }
+    }
+
+    expect run_command("{both_years} --scale=4294967295")
+      == CommandResult { exit_code: 2, stderr: "oldfigures: STATISTICS_URL isn't set\n" }
+  })
+}
+
 test "both services have to be named" {
   variables: [Str] = ["STATISTICS_URL={peer_address("statistics")}"]
   scenarios.run(main, autostart: false, settings: variables, () => {
