@@ -156,6 +156,27 @@ test "a scale that's refused is told its true range" {
   })
 }
 
+test "each number's option accepts just the range that it names" (drawn: Int) {
+  (others, option, low, high) = each(
+    (both_years, "--scale", 1, 4294967295),
+    ("homes --to 9999", "--from", 0, 9999),
+    ("homes --from 0", "--to", 0, 9999),
+  )
+  scenarios.run(main, autostart: false, () => {
+    for number in [drawn, low - 1, low, high, high + 1] {
+      // A run that gets past its options stops at the missing address.
+      reason = if low <= number <= high {
+        "STATISTICS_URL isn't set"
+      } else {
+        "{option} must be from {low} to {high} (see --help)"
+      }
+
+      expect run_command("{others} {option}={number}")
+        == CommandResult { exit_code: 2, stderr: "oldfigures: {reason}\n" }
+    }
+  })
+}
+
 test "both services have to be named" {
   variables: [Str] = ["STATISTICS_URL={peer_address("statistics")}"]
   scenarios.run(main, autostart: false, settings: variables, () => {
