@@ -26,7 +26,7 @@ data Options {
   from: time.Year,             // the first year
   to: time.Year,               // the last year
   per: Series = "population",  // the series that rates are relative to
-  scale: Scale = 1000,         // a rate is for this many of that series
+  scale: Scale = 1000,         // a rate is for this many of that series (1 to 4294967295)
   map_date: Date?,             // the date of your map's boundaries (default: the figures' latest)
   estimate: Bool,              // share out split districts by published weights, and don't group
   by_district: Bool,           // give each district of the map a row, with its area's figures

@@ -146,7 +146,7 @@ test "wrong options and missing settings are refused" {
 
 test "a scale that's refused is told its true range" {
   scenarios.run(main, autostart: false, () => {
-    stderr = "oldfigures: --scale must be from 1 to 4294967295 (see --help)\n"
+    stderr = "oldfigures: --scale: must be from 1 to 4294967295 (see --help)\n"
     for scale in [-1, 0, 4294967296] {
       expect run_command("{both_years} --scale={scale}") == CommandResult { exit_code: 2, stderr }
     }
@@ -157,10 +157,10 @@ test "a scale that's refused is told its true range" {
 }
 
 test "each number's option accepts just the range that it names" (drawn: Int) {
-  (others, option, low, high) = each(
-    (both_years, "--scale", 1, 4294967295),
-    ("homes --to 9999", "--from", 0, 9999),
-    ("homes --from 0", "--to", 0, 9999),
+  (others, option, complaint, low, high) = each(
+    (both_years, "--scale", "--scale: must be from", 1, 4294967295),
+    ("homes --to 9999", "--from", "--from must be", 0, 9999),
+    ("homes --from 0", "--to", "--to must be", 0, 9999),
   )
   scenarios.run(main, autostart: false, () => {
     for number in [drawn, low - 1, low, high, high + 1] {
@@ -168,7 +168,7 @@ test "each number's option accepts just the range that it names" (drawn: Int) {
       reason = if low <= number <= high {
         "STATISTICS_URL isn't set"
       } else {
-        "{option} must be from {low} to {high} (see --help)"
+        "{complaint} {low} to {high} (see --help)"
       }
 
       expect run_command("{others} {option}={number}")

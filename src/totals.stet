@@ -139,7 +139,7 @@ pub fn add_up(layout: Layout, sources: [Source]) -> List<Total> {
 }
 
 // A rate is for this many of its base, as in "per 1,000 people".
-pub type Scale = u32 where it >= 1
+pub type Scale = Int where 1 <= it <= 4_294_967_295, "must be from 1 to 4294967295"
 
 pub const rate_places = 2
 
