@@ -1,16 +1,7 @@
 # Notes
 
 ## Open questions
-- **Which services?** SPEC.md names none, so README.md defines a small JSON API for each. A real
-  agency's API would need an adapter.
-- **Is it enough for a footnote to show that an incomplete row has an estimate?** A row has one
-  status, so an estimated base beside a withheld count is `incomplete`. A new column could say both.
-- **Does a piece whose weight is 0 need its source's withheld figure?** It's taken to, since the
-  weight is only an estimate. So its total is incomplete.
-- **Can a count be negative,** as net additions to housing can? It's refused, because services also
-  use numbers such as -1 to mean "withheld".
-- **Can land enter or leave the country?** The register can't say so, so a district that appears
-  from nowhere or vanishes is refused.
+None.
 
 ## Rules that must always hold
 1. Each area in the table is the same land in every year, and no group is larger than it has to be.
@@ -28,6 +19,9 @@
 
 ## Other rules
 - A figure that's marked as withheld is withheld, whatever stands in for its count.
+- Any other negative count is refused, with exit 3.
+- Land can't enter or leave the country. A district that appears from nowhere or vanishes is
+  refused, with exit 1.
 - A district that a year's figures leave out, or give no count, makes its totals incomplete. A whole
   year that the service doesn't have, or for which it lists no figures, is an error.
 - Weights only lead forward in time. Changes after `--map-date` are grouped, even with `--estimate`.
@@ -36,6 +30,7 @@
 - Weights are rounded to nine places, and multiplied along a chain of changes to 18. A count is
   rounded once, at the end, and if remainders are equal to 18 places, the earlier area's goes up.
 - Any transfer of land ties two districts into a group, even if its weight is 0.
+- A piece of weight 0 needs its source's withheld figure, so its total is incomplete.
 - A rate has two places, and a half rounds up. A base of 0 gives a blank rate and a footnote.
 - Areas are in order of their lowest codes, and a group's id is made from that code.
 - A district that was renamed has its name of the map's date. One that isn't on the map has its name
