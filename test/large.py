@@ -1,12 +1,14 @@
 #!/usr/bin/env python3
 # Runs the built program on ten years of 36,000 districts, about as many as France has communes.
 # Each year 1,200 districts merge, split or trade land, and freed codes are reused. In the last year
-# a chain of 5,000 neighbors each pass land to the next, which makes one huge group.
+# a chain of 5,000 neighbors each pass land to the next, which makes one huge group. Before that,
+# every district splits without weights and merges again, and in another year every one is renamed.
 import collections
 import csv
 import os
 import pathlib
 import random
+import subprocess
 import sys
 import time
 
@@ -36,23 +38,37 @@ def change_boundaries(date):
 for year in years:
     date = f"{year}-01-01"
     if year == years[-1]:
+        for code in codes:
+            for half in [f"{code}a", f"{code}b"]:
+                changes += [("2023-06-01", code, half, None), ("2023-09-01", half, code, None)]
         chain = codes[-5000:]
         for giver, taker in zip(chain, chain[1:] + chain[:1]):
             changes += [(date, giver, giver, 0.97), (date, giver, taker, 0.03)]
     elif year != years[0]:
         change_boundaries(date)
-    districts[date] = {code: f"Commune {code}" for code in codes}
+    districts[date] = {code: f"{'Commune' if year < 2020 else 'Town'} {code}" for code in codes}
     releases["homes", year] = (date, {code: rng.randrange(500) for code in codes})
     releases["population", year] = (date, {code: rng.randrange(50_000) for code in codes})
 
 for code in rng.sample(sorted(releases["homes", 2017][1]), 1000):
     releases["homes", 2017][1][code] = None
 
+changed = {source for date, source, _, _ in changes if date == "2020-01-01"}
+warnings = [
+    f"oldfigures: check {code}: it is Commune {code} on 2019-01-01 and Town {code} on 2020-01-01, "
+    "with no change recorded"
+    for code in sorted(districts["2019-01-01"].keys() - changed)
+]
+
 
 def table(*options):
     started = time.monotonic()
     command = [os.environ["PROGRAM"], "homes", "--from=2015", "--to=2024", "--out=table.csv", *options]
-    services.run(command, districts, changes, releases, page_size=5000, check=True, timeout=300)
+    run = services.run(
+        command, districts, changes, releases, page_size=5000, stderr=subprocess.PIPE, text=True, timeout=300
+    )
+    assert run.returncode == 0, run.stderr
+    assert run.stderr.splitlines()[:-1] == warnings
     with open("table.csv", newline="") as file:
         rows = list(csv.DictReader(file))
     print(f"{options}: {len(rows)} rows in {time.monotonic() - started:.1f}s")
@@ -62,6 +78,8 @@ def table(*options):
 for options, statuses in [((), set()), (("--estimate",), {"estimated"})]:
     rows = table(*options)
     assert {row["status"] for row in rows} == {"exact", "incomplete"} | statuses
+    if "--estimate" in options:
+        assert len(rows) == len(codes) * len(years)
     by_year = collections.defaultdict(list)
     for row in rows:
         by_year[int(row["year"])].append(row)
