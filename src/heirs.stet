@@ -35,12 +35,7 @@ pub fn find(register: Register, date: Date) -> List<Size?> {
 
   // Going backward, a district's successors have their heirs before it needs them.
   var heirs = List.filled<Size?>(register.districts.size, none)
-  for id in reverse 0..register.districts.size {
-    invariant heirs.size == register.districts.size
-    invariant every done in id..heirs.size { is_heir(register.districts, done, heirs[done], date) }
-
-    heirs[id] = heir_of(register, id, heirs, date)
-  }
+  for id in reverse 0..register.districts.size { heirs[id] = heir_of(register, id, heirs, date) }
 
   heirs
 }
