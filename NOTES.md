@@ -26,7 +26,8 @@ None.
   year that the service doesn't have, or for which it lists no figures, is an error.
 - Weights only lead forward in time. Changes after `--map-date` are grouped, even with `--estimate`.
 - A split whose pieces rejoin goes whole to that district even if it has weights. They're still
-  checked, but aren't used.
+  checked, but aren't used. Every piece has to get there, even one of weight 0. It isn't enough for
+  the pieces to be shared among the same districts by the same weights.
 - Weights are rounded to nine places, and multiplied along a chain of changes to 18. A count is
   rounded once, at the end, and if remainders are equal to 18 places, the earlier area's goes up.
 - Any transfer of land ties two districts into a group, even if its weight is 0.
