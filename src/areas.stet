@@ -261,6 +261,13 @@ pub fn lay_out(register: Register, map_date: Date, method: Method) -> Layout {
     if not is_whole[id] and heir_of[id] is not none {
       matches_successors(shares[id], district.links, shares)
     }
+  } by {
+    if not is_whole[id] and heir_of[id] is some(heir) {
+      prove goes_whole_to(register.districts, id, heir, map_date)
+      prove every link in district.links {
+        link.to <= heir and goes_whole_to(register.districts, link.to, heir, map_date)
+      }
+    }
   }
 
   Layout { areas, shares }

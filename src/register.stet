@@ -395,6 +395,7 @@ fn check_outflow(outflow: [Transfer]) {
 
   total: Fraction = weights.sum()
   tolerance = if weights.size > 1 { weights.sum(max_rounding) } else { 0 }
+  prove if weights.size > 1 { tolerance == weights.sum(weight => half_unit(weight.units)) }
   if total == 0 or (total - 1).abs().units > tolerance {
     fail Contradiction.bad_weights(first.from, first.date, total)
   }
