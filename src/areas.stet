@@ -260,6 +260,7 @@ pub fn lay_out(register: Register, map_date: Date, method: Method) -> Layout {
   prove every id, district in register.districts {
     if not is_whole[id] and heir_of[id] is not none {
       matches_successors(shares[id], district.links, shares)
+        and follows_links(shares[id], district.links, shares)
     }
   } by {
     if not is_whole[id] and heir_of[id] is some(heir) {
@@ -267,6 +268,8 @@ pub fn lay_out(register: Register, map_date: Date, method: Method) -> Layout {
       prove every link in district.links {
         link.to <= heir and goes_whole_to(register.districts, link.to, heir, map_date)
       }
+
+      matching_follows_links(shares[id], district.links, shares)
     }
   }
 
