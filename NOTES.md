@@ -16,6 +16,12 @@ None.
 8. A split's weights are accepted just when rounding explains their total, and that total isn't 0.
 9. A code that changes its name between the dates used, with no change recorded, never passes in
    silence.
+10. Had the unpublished counts been published, within my limit, `change` would lie from `change_low`
+    to `change_high`, and any direction but `unknown` would be the same.
+11. A period's counts add up exactly to its years', and every rate and change comes from counts,
+    never from rounded rates.
+12. A withheld figure never becomes a number in a count, a rate, `change` or `percent`, even with
+    `--withheld-max`.
 
 ## Other rules
 - A figure that's marked as withheld is withheld, whatever stands in for its count.
@@ -43,3 +49,15 @@ None.
 - In a warning, line breaks and other characters that a terminal would act on are escaped, as in
   `\x0a`. Tabs are kept, and no name is cut short.
 - After the table and any warnings are written, a line on standard error gives the map's date.
+
+### With `--compare`
+- `change`, `percent`, `change_low` and `change_high` are rounded once, to two places, and a half
+  goes away from zero. A negative has no `'` and no quotes, and there's no `-0.00`.
+- `percent` is blank for a rate before that's exactly 0, and not for one that only rounds to 0.00.
+- Each area that needs a withheld count allows for all of `--withheld-max`, whatever its share, and
+  does so for each such count in each year.
+- A footnote has a group's sentence, then the yearly ones, then any about a 0, and then the limit.
+  Yearly sentences that first appear in the same year are in the order of that year's own footnote.
+- A footnote mentions a period's base of 0, or a rate before of 0, even if the cell would have been
+  blank anyway. It doesn't mention a single year's base of 0, since that costs the period nothing.
+- The last row of `--total` has no group's sentence, and lists no districts.
