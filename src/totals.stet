@@ -138,6 +138,25 @@ pub fn add_up(layout: Layout, sources: [Source]) -> List<Total> {
   totals
 }
 
+// Adds up an area's totals for the years of a period.
+pub fn pool(years: [Total]) -> Total {
+  // **A period adds up to its years,** and has every one of their gaps and estimates.
+  claim result.known == years.sum(year => year.known)
+  claim result.gaps == years.flat_map(year => year.gaps)
+  claim result.gaps.is_empty() == every year in years { year.gaps.is_empty() }
+  claim result.estimated_from.is_empty() == has_no_estimates(years)
+
+  var period = Total {}
+  for year in years {
+    period.known += year.known
+    period.has_published_part = period.has_published_part or year.has_published_part
+    period.gaps.extend(year.gaps)
+    period.estimated_from.extend(year.estimated_from)
+  }
+
+  period
+}
+
 // A rate is for this many of its base, as in "per 1,000 people".
 pub type Scale = Int where 1 <= it <= 4_294_967_295, "must be from 1 to 4294967295"
 

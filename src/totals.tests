@@ -61,3 +61,15 @@ test "a withheld figure reaches every area that has some of its land, whatever t
   (kept, given) = each(("0.7", "0.3"), ("1", "0"))
   expect estimates_of(:withheld, :published(100), kept, given).all(total => total.count() is none)
 }
+
+test "a period adds up its years, and keeps their estimates" {
+  estimate = estimates_of(:published(11), :published(100), "0.7", "0.3")[0]
+  period = pool([Total { known: 5 }, estimate, Total { known: 0 }])
+  expect period.count() == 13 and period.estimated_from == [0]
+}
+
+test "a period has no count if any of its years has none" {
+  var years = List.filled(3, Total { known: 5 })
+  years[each(0..3)] = totals_of(:published(3), each(:withheld, :missing), :published(5))[1]
+  expect pool(years).count() is none
+}
