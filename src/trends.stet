@@ -3,6 +3,8 @@
 import big { Integer }
 import ./totals { Scale, Total }
 
+part proofs/trends
+
 // An area's totals for all the years of a period.
 pub data Period { count: Total, base: Total }
 
@@ -64,6 +66,148 @@ pub fn percent(before: Period, after: Period) -> Integer? {
   rise = try rise_with(before, after, before.count.count(), after.count.count())
   if before.count.known <= 0 { return none }
   rounded(rise.mul_int(100), product(before.count.known, after.base.known))
+}
+
+// The user's word that no withheld count is larger than this.
+pub type WithheldMax = Int where 1 <= it <= 4_294_967_295, "must be from 1 to 4294967295"
+
+pub type Direction = up | down | same | unknown
+
+// The least and the most that a change could be, in hundredths. Each is none if there's no limit.
+pub data Bounds { low: Integer?, high: Integer?, direction: Direction }
+
+// Each of the count's gaps is a withheld figure, for which there's a limit.
+spec fn is_limited(count: Total, withheld_max: WithheldMax?) -> Bool {
+  every gap in count.gaps { gap.figure is :withheld and withheld_max is not none }
+}
+
+spec fn limit_of(count: Total, withheld_max: WithheldMax?) -> Int {
+  count.known + count.gaps.size * (if withheld_max is some(each_gap) { each_gap } else { 0 })
+}
+
+// Returns what's certain about the change, whatever the unpublished counts are.
+pub fn bounds(before: Period, after: Period, scale: Scale, withheld_max: WithheldMax?) -> Bounds {
+  spec has_low = has_base(before) and has_base(after) and is_limited(before.count, withheld_max)
+  spec has_high = has_base(before) and has_base(after) and is_limited(after.count, withheld_max)
+  spec least = exact_rise(before, after, limit_of(before.count, withheld_max), after.count.known)
+  spec most = exact_rise(before, after, before.count.known, limit_of(after.count, withheld_max))
+
+  // **No wider than they have to be.** Each is the change if one period's unpublished counts are at
+  // their limit, and the other's are 0.
+  claim (result.low is not none) == has_low and (result.high is not none) == has_high
+  claim if result.low is some(low) { is_change(low, least, before, after, scale) }
+  claim if result.high is some(high) { is_change(high, most, before, after, scale) }
+
+  // The direction goes by the bounds before they're rounded.
+  claim (result.direction is :up) == (has_low and least > 0)
+  claim (result.direction is :down) == (has_high and most < 0)
+  claim (result.direction is :same) == (has_low and has_high and least == 0 and most == 0)
+
+  lowest = rise_with(before, after, largest(before.count, withheld_max), after.count.known)
+  highest = rise_with(before, after, before.count.known, largest(after.count, withheld_max))
+  Bounds {
+    low: lowest.map(rise => change_from(rise, before, after, scale)),
+    high: highest.map(rise => change_from(rise, before, after, scale)),
+    direction: direction_of(lowest?.sign(), highest?.sign()),
+  }
+}
+
+// Returns the most that a count could be, or none if there's no limit.
+fn largest(count: Total, withheld_max: WithheldMax?) -> i128? {
+  claim (result is not none) == is_limited(count, withheld_max)
+  claim if result is some(most) { most == limit_of(count, withheld_max) }
+
+  if count.gaps.is_empty() { return count.known }
+  if count.gaps.any(gap => gap.figure is not :withheld) { return none }
+  count.known + i128(count.gaps.size) * (try withheld_max)
+}
+
+table direction_of(low_sign: Int?, high_sign: Int?) -> Direction {
+  some(1) | _        => :up
+  _       | some(-1) => :down
+  some(0) | some(0)  => :same
+  _       | _        => :unknown
+}
+
+// `published` is what the period would have been, had its unpublished counts been given as `fills`.
+pub spec fn could_be(
+  period: Period,
+  published: Period,
+  fills: [Int],
+  withheld_max: WithheldMax?,
+) -> Bool {
+  published.base == period.base
+    and published.count.gaps.is_empty()
+    and published.count.known == period.count.known + fills.sum()
+    and fills.size == period.count.gaps.size
+    and every i, gap in period.count.gaps {
+      fills[i] >= 0
+        and if gap.figure is :withheld and withheld_max is some(limit) { fills[i] <= limit }
+    }
+}
+
+// **What's certain stays true,** whatever the unpublished counts turn out to be.
+pub proof fn bounds_survive_publication(
+  before: Period,
+  after: Period,
+  true_before: Period,
+  true_after: Period,
+  fills_before: [Int],
+  fills_after: [Int],
+  scale: Scale,
+  withheld_max: WithheldMax?,
+) {
+  require could_be(before, true_before, fills_before, withheld_max)
+  require could_be(after, true_after, fills_after, withheld_max)
+
+  spec stated = bounds(before, after, scale, withheld_max)
+
+  claim if stated.low is some(low) {
+    change(true_before, true_after, scale) is some(actual) and low.value() <= actual.value()
+  }
+
+  claim if stated.high is some(high) {
+    change(true_before, true_after, scale) is some(actual) and actual.value() <= high.value()
+  }
+
+  claim stated.direction is :unknown
+    or stated.direction == bounds(true_before, true_after, scale, withheld_max).direction
+
+  spec rise = exact_rise(true_before, true_after, true_before.count.known, true_after.count.known)
+  spec bases = before.base.known * after.base.known
+  stays_within_limit(before, true_before, fills_before, withheld_max)
+  stays_within_limit(after, true_after, fills_after, withheld_max)
+  if change(true_before, true_after, scale) is some(actual) {
+    if stated.low is some(low) {
+      spec least =
+        exact_rise(before, after, limit_of(before.count, withheld_max), after.count.known)
+      prove least <= rise
+      rounding_keeps_order(low, actual, least, rise, scale, bases)
+    }
+
+    if stated.high is some(high) {
+      spec most = exact_rise(before, after, before.count.known, limit_of(after.count, withheld_max))
+      prove rise <= most
+      rounding_keeps_order(actual, high, rise, most, scale, bases)
+    }
+  }
+}
+
+// Where there's a change, both bounds equal it.
+pub proof fn known_change_is_its_own_bounds(
+  before: Period,
+  after: Period,
+  scale: Scale,
+  withheld_max: WithheldMax?,
+) {
+  claim if change(before, after, scale) is some(actual) {
+    stated = bounds(before, after, scale, withheld_max)
+    stated.low is some(low)
+      and stated.high is some(high)
+      and low.value() == actual.value()
+      and high.value() == actual.value()
+      and stated.direction is not :unknown
+  }
 }
 
 fn rise_with(before: Period, after: Period, count_before: i128?, count_after: i128?) -> Integer? {

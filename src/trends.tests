@@ -52,3 +52,50 @@ test "the largest counts and bases don't overflow" {
   expect trend(Period { count: one, base: huge }, Period { count: huge, base: one })
     == "3689348814741910322800000 13611294676837538535583505245477200199830000"
 }
+
+// ## What's still certain
+
+// The bounds per 1,000, in hundredths, for counts that are each out of 1,000.
+fn certain(before: [Figure], after: [Figure], withheld_max: WithheldMax?) -> Text {
+  base = total_of([:published(1000)])
+  found = bounds(
+    Period { count: total_of(before), base },
+    Period { count: total_of(after), base },
+    1000,
+    withheld_max,
+  )
+  "{shown(found.low)} {shown(found.high)} {found.direction.name}"
+}
+
+test "without a limit, an unpublished count is only known to be 0 or more" {
+  gap = each(Figure.withheld, Figure.missing)
+  expect certain([:published(3)], [:published(4), gap], none) == "100 none up"
+  expect certain([:published(3)], [:published(3), gap], none) == "0 none unknown"
+  expect certain([:published(4), gap], [:published(3)], none) == "none -100 down"
+  expect certain([gap], [gap], none) == "none none unknown"
+}
+
+test "the limit is allowed for each withheld count" {
+  expect certain([:withheld, :withheld], [:published(9)], 4) == "100 900 up"
+  expect certain([:withheld, :withheld], [:published(8)], 4) == "0 800 unknown"
+  expect certain([:published(9)], [:withheld, :withheld], 4) == "-900 -100 down"
+  expect certain([:withheld], [:withheld], 4) == "-400 400 unknown"
+}
+
+test "the limit says nothing of a count that's missing" {
+  expect certain([:withheld, :missing], [:published(9)], 4) == "none 900 unknown"
+  expect certain([:published(9)], [:missing, :withheld], 4) == "-900 none unknown"
+}
+
+test "nothing is certain without both bases" {
+  whole = period(5, 100)
+  baseless = Period { ..whole, base: total_of(each([:published(0)], [:published(100), :withheld])) }
+  nothing = Bounds { low: none, high: none, direction: :unknown }
+  expect bounds(baseless, whole, 1000, 4) == nothing and bounds(whole, baseless, 1000, 4) == nothing
+}
+
+test "a change too small to show still has its direction" {
+  expect bounds(period(1, 300_000), period(1, 300_001), 1000, none).direction == :down
+  expect bounds(period(1, 300_001), period(1, 300_000), 1000, none).direction == :up
+  expect bounds(period(1, 3), period(2, 6), 1000, none).direction == :same
+}
