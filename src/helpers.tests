@@ -1,6 +1,8 @@
-// Short ways to write dates and boundary changes in tests.
+// Short ways to write dates, boundary changes and figures in tests.
 import time { Date }
+import ./figures { Figure, Release }
 import ./register { Code, Fraction, Register, Transfer, Weight }
+import ./report { Style, Year }
 
 pub fn new_year(year: Int) -> Date { Date.of(year, 1, 1) else panic("that's a year") }
 
@@ -20,4 +22,31 @@ pub fn history(codes: Str, lines: [Str]) -> Register {
   var first = Set<Code>()
   for code in codes.words() { first.add(code) }
   register.replay(new_year(2015), first, lines.map(line => transfer(line)))
+}
+
+// Ash and Birch merge into Moor, and Cedar splits into East and West.
+pub fn county() -> Register {
+  var register = history("A B C", ["2016 A M", "2016 B M", "2016 C E 0.75", "2016 C W 0.25"])
+  register.confirm(new_year(2015), Map.of_pairs([("A", "Ash"), ("B", "Birch"), ("C", "Cedar")]))
+  register.confirm(new_year(2016), Map.of_pairs([("M", "Moor"), ("E", "East"), ("W", "West")]))
+  register
+}
+
+// Reads figures such as "A=1 B=x", where x is withheld.
+fn release(series: Str, year: Int, listing: Str) -> Release {
+  var figures = Map<Code, Figure>()
+  for entry in listing.words() {
+    (code, count) = entry.cut('=')
+    figures[code] = if count?.to_int() is some(n) { :published(n) } else { :withheld }
+  }
+
+  Release { series, year, boundaries_on: new_year(year), figures }
+}
+
+pub fn year_of(year: Int, homes: Str, people: Str) -> Year {
+  Year { counts: release("homes", year, homes), bases: release("people", year, people) }
+}
+
+pub fn plain_style() -> Style {
+  Style { map_date: new_year(2016), method: :group, scale: 1000 }
 }

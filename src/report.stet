@@ -68,7 +68,7 @@ pub fn csv_table(register: Register, years: [Year], style: Style) -> Text {
 }
 
 // The cells that begin an area's rows: one set for the area, or one for each of its districts.
-fn headings(register: Register, area: Area, by_district: Bool) -> List<[Text; 3]> {
+pub fn headings(register: Register, area: Area, by_district: Bool) -> List<[Text; 3]> {
   codes = area.districts.map(id => register.districts[id].code)
   names = area.districts.map(id => register.districts[id].name)
 
@@ -101,11 +101,11 @@ fn year_cells(
   ["{year.counts.year}", numbers.count, numbers.base, numbers.rate, numbers.status.name, note]
 }
 
-type Status = exact | estimated | incomplete
+pub type Status = exact | estimated | incomplete
 
-data NumberCells { count: Text, base: Text, rate: Text, status: Status }
+pub data NumberCells { count: Text, base: Text, rate: Text, status: Status }
 
-fn number_cells(count: Total, base: Total, scale: Scale) -> NumberCells {
+pub fn number_cells(count: Total, base: Total, scale: Scale) -> NumberCells {
   claim if count.gaps.is_empty() { result.count == decimal.text(count.known, 0) }
   claim if base.gaps.is_empty() { result.base == decimal.text(base.known, 0) }
   claim if totals.rate(count, base, scale) is some(rate) {
@@ -146,11 +146,7 @@ fn number_cell(units: i128?, places: decimal.Places) -> Text {
 }
 
 fn footnote(register: Register, area: Area, year: Year, count: Total, base: Total) -> Text {
-  var sentences = List<Text>()
-  if area.districts.size > 1 {
-    sentences.push("Combines {area.districts.size} districts, to cover the same land every year.")
-  }
-
+  var sentences = group_notes(area)
   sentences.append(total_notes(register, year.counts.series, count))
   sentences.append(total_notes(register, year.bases.series, base))
   if base.count() == 0 {
@@ -160,7 +156,22 @@ fn footnote(register: Register, area: Area, year: Year, count: Total, base: Tota
   sentences.join(" ")
 }
 
+pub fn group_notes(area: Area) -> List<Text> {
+  if area.districts.size <= 1 { return [] }
+  ["Combines {area.districts.size} districts, to cover the same land every year."]
+}
+
 fn total_notes(register: Register, series: Str, total: Total) -> List<Text> {
+  var sentences = source_notes(register, series, total)
+  if total.count() is none and total.has_published_part {
+    sentences.push("The published parts add up to {total.known}.")
+  }
+
+  sentences
+}
+
+// Says which of a year's figures were withheld, unpublished or estimated.
+pub fn source_notes(register: Register, series: Str, total: Total) -> List<Text> {
   var sentences = List<Text>()
   for (figure, words) in [(Figure.withheld, "withheld"), (Figure.missing, "not published")] {
     gaps = total.gaps.filter(source => source.figure == figure).map(source => source.district)
@@ -172,10 +183,6 @@ fn total_notes(register: Register, series: Str, total: Total) -> List<Text> {
   if not total.estimated_from.is_empty() {
     origins = district_list(register, total.estimated_from)
     sentences.push("The {series} figure is estimated from {origins}, by published weights.")
-  }
-
-  if total.count() is none and total.has_published_part {
-    sentences.push("The published parts add up to {total.known}.")
   }
 
   sentences

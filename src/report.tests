@@ -1,32 +1,4 @@
-import ./helpers { history, new_year }
-import ./register { Code }
-
-// Ash and Birch merge into Moor, and Cedar splits into East and West.
-fn county() -> Register {
-  var register = history("A B C", ["2016 A M", "2016 B M", "2016 C E 0.75", "2016 C W 0.25"])
-  register.confirm(new_year(2015), Map.of_pairs([("A", "Ash"), ("B", "Birch"), ("C", "Cedar")]))
-  register.confirm(new_year(2016), Map.of_pairs([("M", "Moor"), ("E", "East"), ("W", "West")]))
-  register
-}
-
-// Reads figures such as "A=1 B=x", where x is withheld.
-fn release(series: Str, year: Int, listing: Str) -> Release {
-  var figures = Map<Code, Figure>()
-  for entry in listing.words() {
-    (code, count) = entry.cut('=')
-    figures[code] = if count?.to_int() is some(n) { :published(n) } else { :withheld }
-  }
-
-  Release { series, year, boundaries_on: new_year(year), figures }
-}
-
-fn year_of(year: Int, homes: Str, people: Str) -> Year {
-  Year { counts: release("homes", year, homes), bases: release("people", year, people) }
-}
-
-fn plain_style() -> Style {
-  Style { map_date: new_year(2016), method: :group, scale: 1000 }
-}
+import ./helpers { county, history, new_year, plain_style, year_of }
 
 // The table's rows below its header, with bars between the cells.
 fn rows_of(years: [Year], style: Style = plain_style()) -> List<Text> {
