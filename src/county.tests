@@ -9,7 +9,14 @@ import ./main
 
 with scenarios
 
-data Place is Json { code: Text, name: Text, homes: Int = 101, people: Int = 1000 }
+data Place is Json {
+  code: Text,
+  name: Text,
+  homes: Int = 101,
+  people: Int = 1000,
+  withheld: Text? = none,  // the series that withholds its figure
+  left_out: Text? = none,  // the series that doesn't list it
+}
 
 // A change is written as "2016-04-01 A B", or with a weight as "2016-04-01 A B 0.25".
 data County { in_2015: List<Place>, in_2016: List<Place>, changes: List<Text> = [] }
@@ -19,7 +26,8 @@ fn County.places(self, year: Str) -> [Place] {
 }
 
 fn County.figures_page(self, series: Str, year: Str) -> Text {
-  rows = @places(year).map(place => {
+  rows = @places(year).filter(place => place.left_out != series).map(place => {
+    if place.withheld == series { return `{"code":"` + place.code + `","withheld":true}` }
     count = if series == "homes" { place.homes } else { place.people }
     `{"code":"` + place.code + `","count":` + "{count}\}"
   })
@@ -217,4 +225,70 @@ test "a split without weights is a group while one piece stays apart" {
   var county = ash_to_elm_and_fir
   county.in_2016.push(Place { code: "C", name: "Cedar" })
   expect county.first_rows("--estimate").map(row => "{row[0]}: {row[2]}") == ["group C: C E F"]
+}
+
+// ## Comparing the two years
+
+// Each row's area, and then its cells from `count_before` to `status`.
+fn County.compared(self, flags: Str) -> List<Text> {
+  run = @run("--compare 1 {flags}")
+  expect run.exit_code == 0
+  csv.rows(run.stdout, ',')[1..].map(row => "{row[0]}  {row[3..15].join(",")}")
+}
+
+fn place_with(code: Str, homes: Int, people: Int) -> Place {
+  Place { code, name: code, homes, people }
+}
+
+test "a comparison copes with halves, zeros and gaps" {
+  county = County {
+    in_2015: [
+      place_with("A", 2, 200_000),
+      place_with("B", 1, 300_000),
+      place_with("C", 1, 3),
+      place_with("D", 0, 100),
+      place_with("E", 5, 0),
+      Place { ..place_with("F", 1, 1000), withheld: "homes" },
+      place_with("G", 3, 1000),
+      Place { ..place_with("H", 3, 1000), withheld: "population" },
+    ],
+    in_2016: [
+      place_with("A", 1, 200_000),
+      place_with("B", 1, 300_001),
+      place_with("C", 2, 6),
+      place_with("D", 5, 100),
+      place_with("E", 5, 100),
+      place_with("F", 4, 1000),
+      Place { ..place_with("G", 1, 1000), left_out: "homes" },
+      place_with("H", 900, 1000),
+    ],
+  }
+
+  expect county.compared("--withheld-max 4") == [
+    "A  2,200000,0.01,1,200000,0.01,-0.01,-50.00,-0.01,-0.01,down,exact",
+    "B  1,300000,0.00,1,300001,0.00,0.00,0.00,0.00,0.00,down,exact",
+    "C  1,3,333.33,2,6,333.33,0.00,0.00,0.00,0.00,same,exact",
+    "D  0,100,0.00,5,100,50.00,50.00,,50.00,50.00,up,exact",
+    "E  5,0,,5,100,50.00,,,,,unknown,exact",
+    "F  ,1000,,4,1000,4.00,,,0.00,4.00,unknown,incomplete",
+    "G  3,1000,3.00,,1000,,,,-3.00,,unknown,incomplete",
+    "H  3,,,900,1000,900.00,,,,,unknown,incomplete",
+  ]
+}
+
+test "each piece of a split allows for all of a withheld figure" {
+  county = County {
+    in_2015: [Place { code: "A", name: "Ash", withheld: "homes" }],
+    in_2016: [place_with("E", 6, 600), place_with("F", 2, 400)],
+    changes: ["2016-04-01 A E 0.6", "2016-04-01 A F 0.4"],
+  }
+
+  expect county.compared("--withheld-max 4 --estimate") == [
+    "E  ,600,,6,600,10.00,,,3.33,10.00,up,incomplete",
+    "F  ,400,,2,400,5.00,,,-5.00,5.00,unknown,incomplete",
+  ]
+}
+
+test "a comparison gets the same warnings" {
+  expect swapped([]).run("--compare 1").stderr == swapped([]).run().stderr
 }

@@ -10,6 +10,7 @@ import system
 import tasks
 import time { Date }
 import ./areas { Method }
+import ./comparison
 import ./figures { Release, UnknownDistrict }
 import ./geography { Geography }
 import ./register { Contradiction, Register }
@@ -18,9 +19,10 @@ import ./report
 import ./service
 import ./statistics { Statistics }
 import ./totals { Scale }
+import ./trends { WithheldMax }
 
 // Writes a CSV table of yearly counts and rates, for areas that stay comparable as districts
-// change.
+// change. With --compare, each area has one row, which compares two periods.
 data Options {
   series: Series,              // what to count, such as homes
   from: time.Year,             // the first year
@@ -30,10 +32,16 @@ data Options {
   map_date: Date?,             // the date of your map's boundaries (default: the figures' latest)
   estimate: Bool,              // share out split districts by published weights, and don't group
   by_district: Bool,           // give each district of the map a row, with its area's figures
+  compare: PeriodLength?,      // compare the first N years with the last N
+  withheld_max: WithheldMax?,  // with --compare: no withheld count is above M (1 to 4294967295)
   out: cli.File?,              // where to save the table (default: print it)
-} where from <= to, "--from is after --to"
+}
+  where from <= to, "--from is after --to",
+    2 * (compare else 0) <= to - from + 1, "--compare: the two periods would overlap",
+    withheld_max is none or compare is not none, "--withheld-max needs --compare"
 
 type Series = Text where not it.is_empty(), "can't be empty"
+type PeriodLength = Int where it >= 1
 
 Options is cli.Cli {
   series as "SERIES",
@@ -41,7 +49,21 @@ Options is cli.Cli {
   to as "--to YEAR",
   per as "--per SERIES",
   map_date as "--map-date DATE",
+  compare as "--compare N",
+  withheld_max as "--withheld-max M",
   out as "-o --out FILE"
+}
+
+// `cli` only says "is out of range" of a number that's too long for an Int, so this gives the rule.
+fn with_rule(take refusal: cli.Error) -> cli.Error {
+  if refusal.reason is not :invalid { return refusal }
+  message: LogLine = match "{refusal.name}" {
+    "--compare" => "--compare: must be at least 1, and the two periods can't overlap"
+    "--withheld-max" => "--withheld-max: must be from 1 to 4294967295"
+    else => return refusal
+  }
+
+  cli.invalid("oldfigures", message)
 }
 
 // The ways that a run can fail. Each one holds the message for the user.
@@ -72,8 +94,21 @@ fn fetch_release(publisher: Statistics, series: Str, year: Int) -> Release {
   }
 }
 
-fn fetch_years(publisher: Statistics, options: Options) -> List<report.Year> {
+// A comparison leaves out the years between its two periods.
+fn years_used(options: Options) -> List<Int> {
+  claim if options.compare is some(length) {
+    result.size == 2 * length and every i in 0..length {
+      result[i] == options.from + i and result[length + i] == options.to - length + 1 + i
+    }
+  }
+
   years = List.filled_by(options.to - options.from + 1, i => options.from + i)
+  length = options.compare else return years
+  years[..length] + years[years.size - length..]
+}
+
+fn fetch_years(publisher: Statistics, options: Options) -> List<report.Year> {
+  years = years_used(options)
   tasks.map(years, max_tasks: service.max_calls, year => report.Year {
     counts: fetch_release(publisher, options.series, year),
     bases: fetch_release(publisher, options.per, year),
@@ -171,13 +206,44 @@ fn warn(renaming: Renaming) {
   Log.line("oldfigures: {system.unquoted_line(renaming.message())}")
 }
 
+fn make_table(
+  history: Register,
+  years: [report.Year],
+  style: report.Style,
+  options: Options,
+) -> Text {
+  // The table is the kind that was asked for, and is made from just what this was given.
+  claim before report.csv_table(used_history, used_years, used_style) {
+    options.compare is none
+      and used_history == history
+      and identical(used_years, years)
+      and used_style == style
+  }
+
+  claim before comparison.csv_table(used_history, used_years, used_style, withheld_max) {
+    options.compare is not none
+      and used_history == history
+      and identical(used_years, years)
+      and used_style == style
+      and withheld_max == options.withheld_max
+  }
+
+  claim if succeeds {
+    (any report.csv_table returned text { text == result })
+      or any comparison.csv_table returned text { text == result }
+  }
+
+  if options.compare is none { return report.csv_table(history, years, style) }
+  comparison.csv_table(history, years, style, options.withheld_max)
+}
+
 // The table is the only file that's touched.
 claim never uses files except [io.save_or_print]
 
 fn run(options: Options) {
   // **No table after an error.** Nothing is written until the whole table is ready.
   claim before io.save_or_print(_, _) {
-    fetch_years returned _ and fetch_register returned _ and report.csv_table returned _
+    fetch_years returned _ and fetch_register returned _ and make_table returned _
   }
 
   claim if succeeds { io.save_or_print returned _ }
@@ -193,8 +259,9 @@ fn run(options: Options) {
 
   // Estimates are made just when they're asked for, and rates have the scale that was. The register
   // was checked for the map's date, and for that of every release, and no others.
-  claim before report.csv_table(history, years, style) {
-    (style.method is :estimate) == options.estimate
+  claim before make_table(history, years, style, chosen) {
+    identical(chosen, options)
+      and (style.method is :estimate) == options.estimate
       and style.scale == options.scale
       and any fetch_register(_, dates, map_date) returned fetched {
         fetched.0 == history
@@ -224,7 +291,7 @@ fn run(options: Options) {
 
   method: Method = if options.estimate { :estimate } else { :group }
   style = report.Style { map_date, method, scale: options.scale, by_district: options.by_district }
-  text = report.csv_table(history, years, style) catch e {
+  text = make_table(history, years, style, options) catch e {
     fail Failure.contradiction(system.unquoted_line(e.message()))
   }
 
@@ -242,7 +309,7 @@ fn run(options: Options) {
 }
 
 fn main() -> u8 {
-  options = cli.read<Options>("oldfigures") catch e { return cli.report(e) }
+  options = cli.read<Options>("oldfigures") catch e { return cli.report(with_rule(e)) }
   run(options) catch failure {
     message = match failure {
       :contradiction(line) | :bad_setting(line) | :not_fetched(line) | :not_written(line) => line

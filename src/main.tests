@@ -159,6 +159,13 @@ test "a scale that's refused is told its true range" {
 test "each number's option accepts just the range that it names" (drawn: Int) {
   (others, option, complaint, low, high) = each(
     (both_years, "--scale", "--scale: must be from", 1, 4294967295),
+    (
+      "homes --from 1 --to 2 --compare 1",
+      "--withheld-max",
+      "--withheld-max: must be from",
+      1,
+      4294967295,
+    ),
     ("homes --to 9999", "--from", "--from must be", 0, 9999),
     ("homes --from 0", "--to", "--to must be", 0, 9999),
   )
@@ -174,6 +181,44 @@ test "each number's option accepts just the range that it names" (drawn: Int) {
       expect run_command("{others} {option}={number}")
         == CommandResult { exit_code: 2, stderr: "oldfigures: {reason}\n" }
     }
+  })
+}
+
+test "a comparison's wrong options are refused before any call" {
+  with_services(() => {
+    since = checkpoint()
+    for (arguments, complaint) in [
+      ("--to 2024 --compare 0", "at least 1"),
+      ("--to 2024 --compare -1", "at least 1"),
+      ("--to 2015 --compare 1", "would overlap"),
+      ("--to 2023 --compare 5", "would overlap"),
+      ("--to 2024 --compare 9223372036854775807", "would overlap"),
+      ("--to 2024 --compare 99999999999999999999", "overlap"),
+      ("--to 2014 --compare 1", "--from is after --to"),
+      ("--to 2024 --compare 5 --withheld-max 0", "1 to 4294967295"),
+      ("--to 2024 --compare 5 --withheld-max 99999999999999999999", "1 to 4294967295"),
+      ("--to 2024 --withheld-max 4", "--withheld-max needs --compare"),
+    ] {
+      run = run_command("homes --from 2015 {arguments}")
+      expect run.exit_code == 2 and run.stdout == "" and run.stderr.contains(complaint)
+    }
+
+    expect since.outgoing_calls("GET /figures").is_empty()
+  })
+}
+
+test "the two periods may meet" {
+  scenarios.run(main, autostart: false, () => {
+    expect run_command("homes --from 2015 --to 2024 --compare 5 --withheld-max 4294967295")
+      == CommandResult { exit_code: 2, stderr: "oldfigures: STATISTICS_URL isn't set\n" }
+  })
+}
+
+test "the years between the periods aren't fetched" {
+  with_services(() => {
+    since = checkpoint()
+    expect run_command("population --from 2001 --to 2016 --compare 2").exit_code == 0
+    expect since.outgoing_calls("GET /figures").size == 8
   })
 }
 

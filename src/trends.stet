@@ -69,7 +69,7 @@ pub fn percent(before: Period, after: Period) -> Integer? {
 }
 
 // The user's word that no withheld count is larger than this.
-pub type WithheldMax = Int where 1 <= it <= 4_294_967_295, "must be from 1 to 4294967295"
+pub type WithheldMax = Int where 1 <= it <= 4_294_967_295
 
 pub type Direction = up | down | same | unknown
 
