@@ -26,6 +26,7 @@ pub fn csv_table(
   years: [Year],
   style: Style,
   withheld_max: WithheldMax?,
+  has_total: Bool = false,
 ) -> Text {
   require years.size >= 2 and years.size % 2 == 0
 
@@ -41,6 +42,17 @@ pub fn csv_table(
     for heading in report.headings(register, area, style.by_district) {
       out.add("{text_cells(heading)},{ending}\n")
     }
+  }
+
+  if has_total {
+    // Adding up the areas would allow for a shared withheld figure once in each of them.
+    country = History {
+      counts: years.map(year => totals.whole_country(figures.join(register, year.counts))),
+      bases: years.map(year => totals.whole_country(figures.join(register, year.bases))),
+    }
+
+    ending = row_ending(register, years, country, [], style.scale, withheld_max)
+    out.add("all districts,All districts,,{ending}\n")
   }
 
   out

@@ -108,6 +108,17 @@ test "the footnote gives the limit just if the low or the high rests on it" {
     .contains("40")
 }
 
+test "the country's row is never estimated, and is the same in every kind of table" {
+  years = [
+    year_of(2015, "A=1 B=9 C=8", "A=100 B=300 C=400"),
+    year_of(2016, "M=5 E=1 W=0", "M=100 E=100 W=100"),
+  ]
+  style = Style { ..plain_style(), method: each(:group, :estimate), by_district: each(false, true) }
+  expect csv_table(county(), years, style, none, has_total: true)
+    == csv_table(county(), years, style, none)
+      + "all districts,All districts,,18,800,22.50,6,300,20.00,-2.50,-11.11,-2.50,-2.50,down,exact,\n"
+}
+
 test "a spreadsheet won't run a name, in a heading or a footnote" {
   var register = history("-A", [])
   register.confirm(new_year(2015), Map.of_pairs([("-A", "=1+1;=2, \"Ash\"\n")]))

@@ -276,16 +276,17 @@ test "a comparison copes with halves, zeros and gaps" {
   ]
 }
 
-test "each piece of a split allows for all of a withheld figure" {
+test "each piece of a split allows for all of a withheld figure, but the country does so once" {
   county = County {
     in_2015: [Place { code: "A", name: "Ash", withheld: "homes" }],
     in_2016: [place_with("E", 6, 600), place_with("F", 2, 400)],
     changes: ["2016-04-01 A E 0.6", "2016-04-01 A F 0.4"],
   }
 
-  expect county.compared("--withheld-max 4 --estimate") == [
+  expect county.compared("--withheld-max 4 --estimate --total") == [
     "E  ,600,,6,600,10.00,,,3.33,10.00,up,incomplete",
     "F  ,400,,2,400,5.00,,,-5.00,5.00,unknown,incomplete",
+    "all districts  ,1000,,8,1000,8.00,,,4.00,8.00,up,incomplete",
   ]
 }
 

@@ -34,11 +34,13 @@ data Options {
   by_district: Bool,           // give each district of the map a row, with its area's figures
   compare: PeriodLength?,      // compare the first N years with the last N
   withheld_max: WithheldMax?,  // with --compare: no withheld count is above M (1 to 4294967295)
+  total: Bool,                 // with --compare: add a last row for the whole country
   out: cli.File?,              // where to save the table (default: print it)
 }
   where from <= to, "--from is after --to",
     2 * (compare else 0) <= to - from + 1, "--compare: the two periods would overlap",
-    withheld_max is none or compare is not none, "--withheld-max needs --compare"
+    withheld_max is none or compare is not none, "--withheld-max needs --compare",
+    not total or compare is not none, "--total needs --compare"
 
 type Series = Text where not it.is_empty(), "can't be empty"
 type PeriodLength = Int where it >= 1
@@ -220,12 +222,13 @@ fn make_table(
       and used_style == style
   }
 
-  claim before comparison.csv_table(used_history, used_years, used_style, withheld_max) {
+  claim before comparison.csv_table(used_history, used_years, used_style, withheld_max, has_total) {
     options.compare is not none
       and used_history == history
       and identical(used_years, years)
       and used_style == style
       and withheld_max == options.withheld_max
+      and has_total == options.total
   }
 
   claim if succeeds {
@@ -234,7 +237,7 @@ fn make_table(
   }
 
   if options.compare is none { return report.csv_table(history, years, style) }
-  comparison.csv_table(history, years, style, options.withheld_max)
+  comparison.csv_table(history, years, style, options.withheld_max, options.total)
 }
 
 // The table is the only file that's touched.

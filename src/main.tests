@@ -198,6 +198,7 @@ test "a comparison's wrong options are refused before any call" {
       ("--to 2024 --compare 5 --withheld-max 0", "1 to 4294967295"),
       ("--to 2024 --compare 5 --withheld-max 99999999999999999999", "1 to 4294967295"),
       ("--to 2024 --withheld-max 4", "--withheld-max needs --compare"),
+      ("--to 2024 --total", "--total needs --compare"),
     ] {
       run = run_command("homes --from 2015 {arguments}")
       expect run.exit_code == 2 and run.stdout == "" and run.stderr.contains(complaint)
@@ -209,7 +210,7 @@ test "a comparison's wrong options are refused before any call" {
 
 test "the two periods may meet" {
   scenarios.run(main, autostart: false, () => {
-    expect run_command("homes --from 2015 --to 2024 --compare 5 --withheld-max 4294967295")
+    expect run_command("homes --from 2015 --to 2024 --compare 5 --withheld-max 4294967295 --total")
       == CommandResult { exit_code: 2, stderr: "oldfigures: STATISTICS_URL isn't set\n" }
   })
 }

@@ -138,6 +138,24 @@ pub fn add_up(layout: Layout, sources: [Source]) -> List<Total> {
   totals
 }
 
+// Returns one total for all the districts, without sharing any of them out.
+pub fn whole_country(sources: [Source]) -> Total {
+  // **Each figure is counted once,** so nothing is estimated.
+  claim is_country_total(result, sources)
+
+  Total {
+    known: sources.sum(source => if source.figure is :published(count) { i128(count) } else { 0 }),
+    has_published_part: sources.any(source => source.figure is :published(_)),
+    gaps: sources.filter(source => source.figure is not :published(_)),
+  }
+}
+
+pub spec fn is_country_total(total: Total, sources: [Source]) -> Bool {
+  total.known == sources.sum(source => published_amount(source.figure))
+    and total.gaps == sources.filter(source => source.figure is not :published(_))
+    and total.estimated_from.is_empty()
+}
+
 // Adds up an area's totals for the years of a period.
 pub fn pool(years: [Total]) -> Total {
   // **A period adds up to its years,** and has every one of their gaps and estimates.
