@@ -15,14 +15,14 @@ type Letter = a | b | c | d | e | f
 type Era = Int where 0 <= it <= 3  // which begins on 1 January of 2015 + it
 type Series = homes | people
 
-// A plot usually keeps its code from the era before. It has a number for each of three years.
-data Plot { first_code: Letter, moves: List<(Era, Letter)>, homes: [u8; 3], people: [u8; 3] }
+// A plot usually keeps its code from the era before. It has a number for each of five years.
+data Plot { first_code: Letter, moves: List<(Era, Letter)>, homes: [u8; 5], people: [u8; 5] }
 
 // How one year of a series is published: on which era's boundaries, and without whose figures.
 data Edition { era: Era, withheld: Letter? = none, left_out: Letter? = none }
 
 data Year { homes: Edition, people: Edition }
-type Years = List<Year> where 1 <= it.size <= 3
+type Years = List<Year> where 1 <= it.size <= 5
 
 const first_year = 2020
 
@@ -409,7 +409,7 @@ test "each new name with no change recorded gets a warning, and nothing else doe
 
 // Nothing changes but the districts' names, and the homes of `a` are always withheld.
 fn quiet_world(eras: [(Era, Era)], asked_era: Era?) -> World {
-  plot = Plot { first_code: :a, moves: [], homes: [1; 3], people: [9; 3] }
+  plot = Plot { first_code: :a, moves: [], homes: [1; 5], people: [9; 5] }
   years = eras.map(((homes, people)) => Year {
     homes: Edition { era: homes, withheld: :a },
     people: Edition { era: people },
@@ -444,4 +444,176 @@ test "a district that isn't on the map has the last name that was fetched" {
   plot = Plot { ..quiet.plots[0], moves: [(3, :b)] }
   expect World { ..quiet, plots: [plot; 6] }.rows(:group).map(row => row.footnote)
     == ["The homes figure was withheld for a of 2016 (a)."]
+}
+
+// ## Comparing two periods
+
+data ComparedRow {
+  districts: Text?,
+  count_before: Int?,
+  base_before: Int?,
+  rate_before: F64?,
+  count_after: Int?,
+  base_after: Int?,
+  rate_after: F64?,
+  change: F64?,
+  percent: F64?,
+  change_low: F64?,
+  change_high: F64?,
+  direction: Text,
+  status: Text,
+}
+
+ComparedRow is csv.Csv
+
+// The periods are as long as they can be, so an odd number of years leaves one between them.
+fn World.compare(self, flags: Str) -> CommandResult {
+  run = @run("--compare {@years.size / 2} {flags}")
+  expect run.exit_code == 0
+  run
+}
+
+// A blank base leaves little to check, so most years get all of theirs.
+fn World.for_comparing(self, years: [Year; 5], count: Int, year_with_gaps: Int) -> World {
+  World {
+    ..self,
+    years: List.filled_by(count, y => {
+      people = if y == year_with_gaps {
+        years[y].people
+      } else {
+        Edition { era: years[y].people.era }
+      }
+
+      Year { ..years[y], people }
+    }),
+  }
+}
+
+type YearCount = Int where 2 <= it <= 5
+
+fn sum_unless_blank(cells: [Int?]) -> Int? {
+  if cells.has(none) { none } else { cells.filter_map(cell => cell).sum() }
+}
+
+fn per_thousand(count: Int?, base: Int?) -> F64? {
+  if base == 0 { none } else { F64(try count) * 1000.0 / F64(try base) }
+}
+
+fn less(after: F64?, before: F64?) -> F64? { (try after) - (try before) }
+
+fn expect_rounded(cell: F64?, truth: F64?) {
+  if truth is some(exact) {
+    expect cell is some(shown) and (shown - exact).abs() < 0.005001
+  } else {
+    expect cell is none
+  }
+}
+
+// The least that a year's count could be, by the yearly table.
+fn Row.least(self) -> Int {
+  if @count is some(count) { return count }
+  about_homes = (@footnote else "").cut_text("The people figure").0
+  parts = about_homes.cut_text("add up to ").1 else return 0
+  parts.cut('.').0.to_int() else panic("that's a count")
+}
+
+// An edition withholds only one figure.
+fn Row.most(self, limit: Int?) -> Int? {
+  if (@footnote else "").contains("The homes figure was not published") { return none }
+  @count else (@least() + (try limit))
+}
+
+test "a comparison follows from the yearly table" (
+  any_world: World,
+  years: [Year; 5],
+  count: YearCount,
+  year_with_gaps: u8,
+  method: Method,
+  has_limit: Bool,
+) {
+  world = any_world.for_comparing(years, count, year_with_gaps % 16)
+  limit: Int? = if has_limit { 7 } else { none }
+  run = world.compare(
+    (if method is :estimate { "--estimate" } else { "" })
+      + (if has_limit { " --withheld-max 7" } else { "" })
+  )
+  rows = csv.decode<ComparedRow>(run.stdout, ',')
+
+  // A year between the periods has no say in the areas, the map's date or the warnings.
+  length = count / 2
+  var used = copy world
+  if count % 2 == 1 { used.years[length] = used.years[0] }
+  expect run.stderr == used.run("").stderr
+
+  yearly = used.rows(method)
+  expect rows.size * count == yearly.size
+  for a, row in rows {
+    own = yearly[a * count..(a + 1) * count]
+    (before, after) = (own[..length], own[count - length..])
+    expect row.districts == own[0].districts
+    expect row.count_before == sum_unless_blank(before.map(year => year.count))
+    expect row.base_before == sum_unless_blank(before.map(year => year.base))
+    expect row.count_after == sum_unless_blank(after.map(year => year.count))
+    expect row.base_after == sum_unless_blank(after.map(year => year.base))
+
+    rate_before = per_thousand(row.count_before, row.base_before)
+    rate_after = per_thousand(row.count_after, row.base_after)
+    change = less(rate_after, rate_before)
+    expect_rounded(row.rate_before, rate_before)
+    expect_rounded(row.rate_after, rate_after)
+    expect_rounded(row.change, change)
+    if change is some(rise) and rate_before is some(rate) and rate > 0.0 {
+      expect_rounded(row.percent, rise / rate * 100.0)
+    } else {
+      expect row.percent is none
+    }
+
+    low = less(
+      per_thousand(after.sum(year => year.least()), row.base_after),
+      per_thousand(sum_unless_blank(before.map(year => year.most(limit))), row.base_before),
+    )
+    high = less(
+      per_thousand(sum_unless_blank(after.map(year => year.most(limit))), row.base_after),
+      per_thousand(before.sum(year => year.least()), row.base_before),
+    )
+    expect_rounded(row.change_low, low)
+    expect_rounded(row.change_high, high)
+    expect (row.direction == "up") == (low is some(least) and least > 0.0)
+    expect (row.direction == "down") == (high is some(most) and most < 0.0)
+    expect (row.direction == "same") == (low == 0.0 and high == 0.0)
+
+    statuses = (before + after).map(year => year.status)
+    expect ["incomplete", "estimated", "exact"].first_where(status => statuses.has(status))
+      == row.status
+  }
+}
+
+test "publishing every count bears out the bounds and directions" (
+  any_world: World,
+  years: [Year; 5],
+  count: YearCount,
+  method: Method,
+) {
+  world = any_world.for_comparing(years, count, year_with_gaps: -1)
+  var published = copy world, limit = 1
+  for y, year in world.years {
+    published.years[y].homes = Edition { era: year.homes.era }
+    code = year.homes.withheld else continue
+    limit = max(limit, amount(world.district(year.homes.era, code.name), :homes, first_year + y))
+  }
+
+  flags = if method is :estimate { "--total --estimate" } else { "--total" }
+  stated = csv.decode<ComparedRow>(world.compare("{flags} --withheld-max {limit}").stdout, ',')
+  truths = csv.decode<ComparedRow>(published.compare(flags).stdout, ',')
+  expect stated.map(row => row.districts) == truths.map(row => row.districts)
+  for a, row in stated {
+    if row.change_low is some(low) { expect truths[a].change is some(change) and low <= change }
+    if row.change_high is some(high) { expect truths[a].change is some(change) and change <= high }
+    expect row.direction == "unknown" or row.direction == truths[a].direction
+  }
+
+  country = truths[truths.size - 1]
+  homes = world.year_numbers().map(year => amount(world.plots, :homes, year))
+  expect country.count_before == homes.first_items(count / 2).sum()
+  expect country.count_after == homes.last_items(count / 2).sum() and country.status == "exact"
 }
