@@ -30,6 +30,30 @@ pub fn csv_table(
 ) -> Text {
   require years.size >= 2 and years.size % 2 == 0
 
+  // Each row is worked out from one area's own totals, or the country's, as the user asked.
+  claim before row_ending(_, used_years, history, _, scale, limit) {
+    layout = areas.lay_out(register, style.map_date, style.method)
+    used_years.size == years.size
+      and scale == style.scale
+      and limit == withheld_max
+      and history.counts.size == years.size
+      and history.bases.size == years.size
+      and ((any a in 0..layout.areas.size {
+        every y, year in years {
+          figures.join(register, year.counts) returns count_sources
+            and figures.join(register, year.bases) returns base_sources
+            and totals.is_total_of(history.counts[y], layout, count_sources, a)
+            and totals.is_total_of(history.bases[y], layout, base_sources, a)
+        }
+      })
+        or (has_total and every y, year in years {
+          figures.join(register, year.counts) returns count_sources
+            and figures.join(register, year.bases) returns base_sources
+            and totals.is_country_total(history.counts[y], count_sources)
+            and totals.is_country_total(history.bases[y], base_sources)
+        }))
+  }
+
   layout = areas.lay_out(register, style.map_date, style.method)
   counts = years.map(year => totals.add_up(layout, figures.join(register, year.counts)))
   bases = years.map(year => totals.add_up(layout, figures.join(register, year.bases)))
@@ -67,6 +91,14 @@ fn row_ending(
   scale: Scale,
   withheld_max: WithheldMax?,
 ) -> Text {
+  // The periods are the two halves of the history, in order.
+  claim before period_cells(first, second, used_scale, limit) {
+    first == history.period(0, years.size / 2)
+      and second == history.period(years.size / 2, years.size)
+      and used_scale == scale
+      and limit == withheld_max
+  }
+
   before = history.period(0, years.size / 2)
   after = history.period(years.size / 2, years.size)
   numbers = period_cells(before, after, scale, withheld_max)
@@ -89,6 +121,10 @@ fn text_cells(cells: [Text]) -> Text {
 // ## Numbers
 
 fn History.period(self, start: Size, end: Size) -> Period {
+  require start <= end <= @counts.size and end <= @bases.size
+  claim result.count == totals.pool(@counts[start..end])
+  claim result.base == totals.pool(@bases[start..end])
+
   Period { count: totals.pool(@counts[start..end]), base: totals.pool(@bases[start..end]) }
 }
 
@@ -99,6 +135,26 @@ fn period_cells(
   scale: Scale,
   withheld_max: WithheldMax?,
 ) -> List<Text> {
+  spec earlier = number_cells(before.count, before.base, scale)
+  spec later = number_cells(after.count, after.base, scale)
+  spec certain = trends.bounds(before, after, scale, withheld_max)
+
+  // Each number is in its own column, and the limit has no part in the first eight.
+  claim result.size == 12
+  claim result[0] == earlier.count and result[1] == earlier.base and result[2] == earlier.rate
+  claim result[3] == later.count and result[4] == later.base and result[5] == later.rate
+  claim shows(result[6], trends.change(before, after, scale))
+  claim shows(result[7], trends.percent(before, after))
+  claim shows(result[8], certain.low) and shows(result[9], certain.high)
+  claim result[10] == certain.direction.name
+  claim if earlier.status is :incomplete or later.status is :incomplete {
+    result[11] == "incomplete"
+  } else if earlier.status is :estimated or later.status is :estimated {
+    result[11] == "estimated"
+  } else {
+    result[11] == "exact"
+  }
+
   first = number_cells(before.count, before.base, scale)
   second = number_cells(after.count, after.base, scale)
   bounds = trends.bounds(before, after, scale, withheld_max)
@@ -125,8 +181,14 @@ table overall_status(before: Status, after: Status) -> Status {
   _           | _           => :estimated
 }
 
+spec fn shows(cell: Str, hundredths: Integer?) -> Bool {
+  if hundredths is some(number) { cell == fixed_point_text(number.value(), 2) } else { cell == "" }
+}
+
 // `decimal.text` won't do, since a percent may not fit in 128 bits.
 fn hundredths_cell(hundredths: Integer?) -> Text {
+  claim shows(result, hundredths)
+
   number = hundredths else return ""
   parts = number.magnitude.div_rem(big.Nat.from_u64(100)) else panic("100 isn't 0")
   sign = if number.negative { "-" } else { "" }
