@@ -94,3 +94,11 @@ for options, statuses in [((), set()), (("--estimate",), {"estimated"})]:
             assert homes == sum(releases["homes", year][1].values()), year
 
 assert len(table("--by-district")) == len(codes) * len(years)
+
+*rows, country = table("--compare=5", "--estimate", "--withheld-max=500", "--total")
+assert [row["area"] for row in rows] == sorted(codes)
+assert all(float(row["change_low"]) <= float(row["change_high"]) for row in [*rows, country])
+assert (country["count_before"], country["status"]) == ("", "incomplete")
+for column, series, period in [("base_before", "population", years[:5]), ("count_after", "homes", years[5:])]:
+    published = sum(sum(releases[series, year][1].values()) for year in period)
+    assert sum(int(row[column]) for row in rows) == int(country[column]) == published
