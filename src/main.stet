@@ -33,7 +33,7 @@ data Options {
   estimate: Bool,              // share out split districts by published weights, and don't group
   by_district: Bool,           // give each district of the map a row, with its area's figures
   compare: PeriodLength?,      // compare the first N years with the last N
-  withheld_max: WithheldMax?,  // with --compare: no withheld count is above M (1 to 4294967295)
+  withheld_max: WithheldMax?,  // with --compare: no withheld count is above M
   total: Bool,                 // with --compare: add a last row for the whole country
   out: cli.File?,              // where to save the table (default: print it)
 }
