@@ -181,13 +181,11 @@ pub proof fn bounds_survive_publication(
     if stated.low is some(low) {
       spec least =
         exact_rise(before, after, limit_of(before.count, withheld_max), after.count.known)
-      prove least <= rise
       rounding_keeps_order(low, actual, least, rise, scale, bases)
     }
 
     if stated.high is some(high) {
       spec most = exact_rise(before, after, before.count.known, limit_of(after.count, withheld_max))
-      prove rise <= most
       rounding_keeps_order(actual, high, rise, most, scale, bases)
     }
   }
