@@ -1,7 +1,10 @@
 # Notes
 
 ## Open questions
-None.
+- What should `chosen districts` give if `--only` names just part of a group, as `--only D1` does in
+  the demo without `--estimate`? That part has no figures of its own for every year, and rules 1 and
+  6 forbid making them up. So the row takes in the whole group, and its footnote names the districts
+  that this adds. Would you rather have an error?
 
 ## Rules that must always hold
 1. Each area in the table is the same land in every year, and no group is larger than it has to be.
@@ -22,6 +25,8 @@ None.
     never from rounded rates.
 12. A withheld figure never becomes a number in a count, a rate, `change` or `percent`, even with
     `--withheld-max`.
+13. Each row that `--only` keeps is exactly as it is without `--only`, and without it every row is
+    kept.
 
 ## Other rules
 - A figure that's marked as withheld is withheld, whatever stands in for its count.
@@ -61,3 +66,15 @@ None.
 - A footnote mentions a period's base of 0, or a rate before of 0, even if the cell would have been
   blank anyway. It doesn't mention a single year's base of 0, since that costs the period nothing.
 - The last row of `--total` has no group's sentence, and lists no districts.
+
+### With `--only`
+- A group's rows are kept if any of its districts is chosen. With `--by-district`, only the chosen
+  districts' own rows are.
+- `chosen districts` adds up the same whole shares as its areas' rows show. A split district makes it
+  `estimated` only if some piece is left out, even one of weight 0. Each withheld figure that it
+  needs allows for all of M, once.
+- `chosen districts` has no group's sentence. If its groups have districts that weren't chosen, its
+  footnote begins as in "Also includes West Vale (D5), to cover the same land every year."
+- A tab, a line break or any other character below a space counts as a space in the list.
+- The first unknown code is the first in the list as it was typed. Codes are looked up once the
+  register has passed its checks, so a failed service or a broken register is reported first.
