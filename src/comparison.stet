@@ -63,7 +63,7 @@ pub fn csv_table(
     history = History { counts: counts.map(year => year[a]), bases: bases.map(year => year[a]) }
     ending =
       row_ending(register, years, history, report.group_notes(area), style.scale, withheld_max)
-    for heading in report.headings(register, area, style.by_district) {
+    for heading in report.kept_headings(register, area, style) {
       out.add("{text_cells(heading)},{ending}\n")
     }
   }

@@ -32,6 +32,7 @@ data Options {
   map_date: Date?,             // the date of your map's boundaries (default: the figures' latest)
   estimate: Bool,              // share out split districts by published weights, and don't group
   by_district: Bool,           // give each district of the map a row, with its area's figures
+  only: CodeList?,             // keep only the rows for these districts of the map, as in D2,D3
   compare: PeriodLength?,      // compare the first N years with the last N
   withheld_max: WithheldMax?,  // with --compare: no withheld count is above M
   total: Bool,                 // with --compare: add a last row for the whole country
@@ -45,15 +46,23 @@ data Options {
 type Series = Text where not it.is_empty(), "can't be empty"
 type PeriodLength = Int where it >= 1
 
+type CodeList = Text
+  where it.split(',').all(register.is_code), "must be codes separated by commas, with no spaces"
+
 Options is cli.Cli {
   series as "SERIES",
   from as "--from YEAR",
   to as "--to YEAR",
   per as "--per SERIES",
   map_date as "--map-date DATE",
+  only as "--only CODES",
   compare as "--compare N",
   withheld_max as "--withheld-max M",
   out as "-o --out FILE"
+}
+
+fn Options.chosen_codes(self) -> Set<Text>? {
+  Set.of((try @only).split(',').map(code => Text(code)))
 }
 
 // `cli` only says "is out of range" of a number that's too long for an Int, so this gives the rule.
@@ -72,12 +81,14 @@ fn with_rule(take refusal: cli.Error) -> cli.Error {
 type Failure =
   | contradiction(LogLine)
   | bad_setting(LogLine)
+  | unknown_code(LogLine)
   | not_fetched(LogLine)
   | not_written(LogLine)
 
 table exit_code(failure: Failure) -> u8 {
   :contradiction(_) => 1
   :bad_setting(_)   => 2
+  :unknown_code(_)  => 2
   :not_fetched(_)   => 3
   :not_written(_)   => 4
 }
@@ -203,6 +214,18 @@ fn fetch_register(
   }
 }
 
+// Fails at the first code that no district has on the map's date.
+fn check_chosen(history: Register, codes: Set<Text>, map_date: Date) {
+  on_map = history.codes_on(map_date)
+  for code in codes {
+    if not on_map.has(code) {
+      fail Failure.unknown_code(
+        "--only: no district has the code {system.unquoted_line(code)} on {map_date}"
+      )
+    }
+  }
+}
+
 // Line breaks and control characters in a name are escaped, so each warning is one line.
 fn warn(renaming: Renaming) {
   Log.line("oldfigures: {system.unquoted_line(renaming.message())}")
@@ -291,9 +314,18 @@ fn run(options: Options) {
   dates = years.map(year => year.counts.boundaries_on) + years.map(year => year.bases.boundaries_on)
   map_date = options.map_date else dates.max() else panic("there's at least one year")
   (history, renamed) = fetch_register(surveyor, dates, map_date)
+  only = options.chosen_codes()
+  if only is some(codes) { check_chosen(history, codes, map_date) }
 
   method: Method = if options.estimate { :estimate } else { :group }
-  style = report.Style { map_date, method, scale: options.scale, by_district: options.by_district }
+  style = report.Style {
+    map_date,
+    method,
+    scale: options.scale,
+    by_district: options.by_district,
+    only,
+  }
+
   text = make_table(history, years, style, options) catch e {
     fail Failure.contradiction(system.unquoted_line(e.message()))
   }
@@ -315,7 +347,11 @@ fn main() -> u8 {
   options = cli.read<Options>("oldfigures") catch e { return cli.report(with_rule(e)) }
   run(options) catch failure {
     message = match failure {
-      :contradiction(line) | :bad_setting(line) | :not_fetched(line) | :not_written(line) => line
+      :contradiction(line)
+        | :bad_setting(line)
+        | :unknown_code(line)
+        | :not_fetched(line)
+        | :not_written(line) => line
     }
 
     return io.report(exit_code(failure), "oldfigures: {message}")

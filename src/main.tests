@@ -237,6 +237,76 @@ test "a table that can't be saved is reported" {
   })
 }
 
+// ## Keeping only some districts
+
+test "only the chosen districts' rows are kept, in the usual order" {
+  with_services(() => {
+    lines = run_command("{both_years} --estimate").stdout.lines().map(line => Text(line))
+    for codes in ["A,W", "W,A", "W,A,W"] {
+      // A is East's code on the map, so it doesn't choose Moor, where the old A went.
+      expect run_command("{both_years} --estimate --only {codes}").stdout
+        == (lines[..3] + lines[5..]).join("\n") + "\n"
+    }
+  })
+}
+
+test "a district keeps its whole group's rows, or with --by-district just its own" {
+  with_services(() => {
+    expect run_command("{both_years} --only W").stdout.lines() == grouped_table.lines()[..3]
+    run = run_command("{both_years} --only W --by-district --compare 1")
+    expect run.stdout.lines() is [_, row] and row.starts_with("W,West,group A,7,1000,7.00,")
+  })
+}
+
+test "a list with an empty code or a space is refused before any call" {
+  with_services(() => {
+    since = checkpoint()
+    stderr = "oldfigures: --only: must be codes separated by commas, with no spaces (see --help)\n"
+    for codes in ["", ",", "D2,,D3", "D2,", ",D2", "D2, D3", "D2 D3", " ", "D2\tD3"] {
+      expect run_command("homes --from 2015 --to 2024 --only '{codes}'")
+        == CommandResult { exit_code: 2, stderr }
+    }
+
+    expect since.outgoing_calls("GET /figures").is_empty()
+  })
+}
+
+test "the list is read before the addresses, and may repeat a code" {
+  scenarios.run(main, autostart: false, () => {
+    expect run_command("{both_years} --only D2,,D3").stderr.contains("separated by commas")
+    expect run_command("homes --from 2015 --to 2024 --compare 2 --total --only D4,D4")
+      == CommandResult { exit_code: 2, stderr: "oldfigures: STATISTICS_URL isn't set\n" }
+  })
+}
+
+test "the first code that isn't on the map is named, and there's no table" {
+  with_services(() => {
+    for (arguments, complaint) in [
+      ("M,Z,D", "Z on 2016-01-01"),
+      ("m", "m on 2016-01-01"),
+      ("B --compare 1 --total", "B on 2016-01-01"),
+      ("B,M --map-date 2015-06-01", "M on 2015-06-01"),
+    ] {
+      stderr = "oldfigures: --only: no district has the code {complaint}\n"
+      for out in ["", "--out old.csv"] {
+        expect run_command("{both_years} --only {arguments} {out}")
+          == CommandResult { exit_code: 2, stderr }
+      }
+
+      expect read_file("old.csv") == "old"
+    }
+  })
+}
+
+test "a contradiction is refused even if it's in a district that wasn't chosen" {
+  with_services(() => {
+    body = `{"boundaries_on":"2016-01-01","figures":[{"code":"B","count":1}]}`
+    set_peer_behavior("statistics", Behavior { body })
+    run = run_command("{both_years} --only W")
+    expect run.exit_code == 1 and run == run_command(both_years)
+  })
+}
+
 // ## When the services let us down
 
 // Runs the usual command, which has to fail with this code and leave the old table alone. Returns

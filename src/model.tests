@@ -617,3 +617,37 @@ test "publishing every count bears out the bounds and directions" (
   expect country.count_before == homes.first_items(count / 2).sum()
   expect country.count_after == homes.last_items(count / 2).sum() and country.status == "exact"
 }
+
+// ## Keeping only some districts
+
+// Each pick chooses the map's district that has that plot, so codes repeat and are in any order.
+type Pick = Int where 0 <= it <= 5
+type Picks = List<Pick> where 1 <= it.size <= 4
+
+fn World.picked_codes(self, picks: Picks) -> List<Text> {
+  picks.map(pick => @plots[pick].code(@map_era()))
+}
+
+test "--only keeps just the chosen districts' rows, unchanged, and every warning" (
+  world: World,
+  picks: Picks,
+  method: Method,
+  by_district: Bool,
+  is_compared: Bool,
+) {
+  var flags: Text = if method is :estimate { "--estimate" } else { "" }
+  if by_district { flags.add(" --by-district") }
+  if is_compared and world.years.size > 1 { flags.add(" --compare 1") }
+
+  codes = world.picked_codes(picks)
+  whole = world.run(flags)
+  lines = whole.stdout.lines()
+  var kept = ""
+  for i, row in csv.rows(whole.stdout, ',') {
+    districts = row[if by_district { 0 } else { 2 }]
+    if i == 0 or districts.words().any(code => codes.has(code)) { kept.add("{lines[i]}\n") }
+  }
+
+  expect world.run("{flags} --only {codes.join(",")}")
+    == CommandResult { stdout: kept, stderr: whole.stderr }
+}

@@ -10,7 +10,20 @@ import ./totals { Scale, Total }
 // A year's counts, and what their rates are relative to.
 pub data Year { counts: Release, bases: Release }
 
-pub data Style { map_date: Date, method: Method, scale: Scale, by_district: Bool = false }
+pub data Style {
+  map_date: Date,
+  method: Method,
+  scale: Scale,
+  by_district: Bool = false,
+  only: Set<Text>? = none,  // the codes on `map_date` whose rows are kept, or none for all
+}
+
+fn Style.keeps(self, code: Str) -> Bool { @only?.has(code) else true }
+
+// A group can't be divided, so one chosen district keeps all of it.
+fn Style.keeps_area(self, register: Register, area: Area) -> Bool {
+  area.districts.any(id => @keeps(register.districts[id].code))
+}
 
 const area_columns: List<Text> = [
   "area", "name", "districts", "year", "count", "base", "rate", "status", "footnote",
@@ -55,7 +68,7 @@ pub fn csv_table(register: Register, years: [Year], style: Style) -> Text {
       years.size,
       y => year_cells(register, area, years[y], counts[y][a], bases[y][a], style.scale),
     )
-    for heading in headings(register, area, style.by_district) {
+    for heading in kept_headings(register, area, style) {
       for cells in yearly {
         for cell in heading { out.write_cell(cell) }
         for cell in cells { out.write_cell(cell) }
@@ -67,8 +80,15 @@ pub fn csv_table(register: Register, years: [Year], style: Style) -> Text {
   out.take_text()
 }
 
+// The headings of those of an area's rows that the table keeps.
+pub fn kept_headings(register: Register, area: Area, style: Style) -> List<[Text; 3]> {
+  all = headings(register, area, style.by_district)
+  if style.by_district { return all.filter(heading => style.keeps(heading[0])) }
+  if style.keeps_area(register, area) { all } else { [] }
+}
+
 // The cells that begin an area's rows: one set for the area, or one for each of its districts.
-pub fn headings(register: Register, area: Area, by_district: Bool) -> List<[Text; 3]> {
+fn headings(register: Register, area: Area, by_district: Bool) -> List<[Text; 3]> {
   codes = area.districts.map(id => register.districts[id].code)
   names = area.districts.map(id => register.districts[id].name)
 
