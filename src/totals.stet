@@ -1,6 +1,6 @@
 // Adds up figures into areas, and works out rates from the totals.
 import ./areas { Layout, Share, all_parts, divides_land, parts_in, reaches }
-import ./figures { Source, published_amount }
+import ./figures { Count, Source, published_amount }
 
 part proofs/totals
 
@@ -154,6 +154,36 @@ pub spec fn is_country_total(total: Total, sources: [Source]) -> Bool {
   total.known == sources.sum(source => published_amount(source.figure))
     and total.gaps == sources.filter(source => source.figure is not :published(_))
     and total.estimated_from.is_empty()
+}
+
+// Returns one total for the areas that `is_chosen` marks. Adding up their own totals would give the
+// same count, but would repeat a shared gap, and call a count an estimate even if it's all there.
+pub fn chosen_together(layout: Layout, sources: [Source], is_chosen: [Bool]) -> Total {
+  var total = Total {}
+  for source in sources {
+    shares = layout.shares[source.district]
+    if not shares.any(share => is_chosen[share.area]) { continue }
+    :published(count) = source.figure else {
+      total.gaps.push(source)
+      continue
+    }
+
+    total.known += chosen_part(count, shares, is_chosen)
+    total.has_published_part = true
+    if not shares.all(share => is_chosen[share.area]) { total.estimated_from.push(source.district) }
+  }
+
+  total
+}
+
+// The count is shared among all its areas first, so that the pieces are those in the areas' rows.
+fn chosen_part(count: Count, shares: [Share], is_chosen: [Bool]) -> Int {
+  var part = 0
+  for i, piece in areas.share_out(count, shares) {
+    if is_chosen[shares[i].area] { part += piece }
+  }
+
+  part
 }
 
 // Adds up an area's totals for the years of a period.

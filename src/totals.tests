@@ -62,6 +62,34 @@ test "a withheld figure reaches every area that has some of its land, whatever t
   expect estimates_of(:withheld, :published(100), kept, given).all(total => total.count() is none)
 }
 
+// A splits into thirds, and B stays. So the areas are B, P, Q and R.
+fn chosen_of(a: Figure, b: Figure, chosen: Str) -> Total {
+  register = history("A B", ["2016 A P 0.333", "2016 A Q 0.333", "2016 A R 0.333"])
+  chosen_together(
+    areas.lay_out(register, new_year(2016), :estimate),
+    [Source { district: 0, figure: a }, Source { district: 1, figure: b }],
+    ["B", "P", "Q", "R"].map(code => chosen.contains(code)),
+  )
+}
+
+test "some of a split's pieces add up as they were rounded, and are an estimate" {
+  // The pieces are 4, 3 and 3, so rounding two thirds of 10 afresh would give 7 for any two.
+  (chosen, count) = each(("P Q", 7), ("Q R", 6), ("B R", 103))
+  total = chosen_of(:published(10), :published(100), chosen)
+  expect total.count() == i128(count) and total.estimated_from == [0]
+}
+
+test "a split whose pieces are all chosen counts whole, whatever is withheld elsewhere" {
+  total = chosen_of(:published(10), :withheld, "P Q R")
+  expect total.count() == 10 and total.estimated_from.is_empty()
+}
+
+test "an unpublished figure is one gap, however many of its pieces are chosen" {
+  gap = each(Figure.withheld, Figure.missing)
+  total = chosen_of(gap, :published(100), each("B P", "B P Q", "B P Q R"))
+  expect total.known == 100 and total.gaps == [Source { district: 0, figure: gap }]
+}
+
 test "a period adds up its years, and keeps their estimates" {
   estimate = estimates_of(:published(11), :published(100), "0.7", "0.3")[0]
   period = pool([Total { known: 5 }, estimate, Total { known: 0 }])
