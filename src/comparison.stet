@@ -68,6 +68,22 @@ pub fn csv_table(
     }
   }
 
+  if has_total and style.only is not none {
+    is_chosen = layout.areas.map(area => style.keeps_area(register, area))
+    chosen = History {
+      counts: years.map(
+        year => totals.chosen_together(layout, figures.join(register, year.counts), is_chosen)
+      ),
+      bases: years.map(
+        year => totals.chosen_together(layout, figures.join(register, year.bases), is_chosen)
+      ),
+    }
+
+    notes = report.unchosen_notes(register, layout.areas, style)
+    ending = row_ending(register, years, chosen, notes, style.scale, withheld_max)
+    out.add("chosen districts,Chosen districts,,{ending}\n")
+  }
+
   if has_total {
     // Adding up the areas would allow for a shared withheld figure once in each of them.
     country = History {

@@ -293,3 +293,58 @@ test "each piece of a split allows for all of a withheld figure, but the country
 test "a comparison gets the same warnings" {
   expect swapped([]).run("--compare 1").stderr == swapped([]).run().stderr
 }
+
+// ## The chosen districts together
+
+test "the chosen pieces of a split allow for its withheld figure once" {
+  county = County {
+    in_2015: [Place { code: "A", name: "Ash", withheld: "homes" }],
+    in_2016: [place_with("E", 6, 300), place_with("F", 2, 200), place_with("G", 1, 500)],
+    changes: ["2016-04-01 A E 0.3", "2016-04-01 A F 0.2", "2016-04-01 A G 0.5"],
+  }
+
+  expect county.compared("--withheld-max 4 --estimate --total --only F,E") == [
+    "E  ,300,,6,300,20.00,,,6.67,20.00,up,incomplete",
+    "F  ,200,,2,200,10.00,,,-10.00,10.00,unknown,incomplete",
+    "chosen districts  ,500,,8,500,16.00,,,8.00,16.00,up,incomplete",
+    "all districts  ,1000,,9,1000,9.00,,,5.00,9.00,up,incomplete",
+  ]
+}
+
+// The cells of the row `chosen districts`.
+fn County.chosen_row(self, flags: Str) -> List<Text> {
+  rows = csv.rows(@run("--compare 1 --total {flags}").stdout, ',')
+  row = rows[rows.size - 2]
+  expect row[..3] == ["chosen districts", "Chosen districts", ""]
+  row
+}
+
+test "the chosen districts are an estimate just if a piece is left out, even one of weight 0" {
+  county = split_by("0.6 0.4 0")
+  footnote = "2015: The homes figure is estimated from Ash (A), by published weights. "
+    + "2015: The population figure is estimated from Ash (A), by published weights."
+  expect county.chosen_row("--estimate --only P1,P2")[14..] == ["estimated", footnote]
+  expect county.chosen_row("--estimate --only P1,P2,P3")[14..] == ["exact", ""]
+}
+
+test "part of a group brings in the rest, and the footnote names those districts" {
+  county = split_by("0.1 0.1 0.2 0.2 0.2 0.2")
+  whole = county.chosen_row("--only P1,P2,P3,P4,P5,P6")
+  expect whole[3..].join(",") == "101,1000,101.00,606,6000,101.00,0.00,0.00,0.00,0.00,same,exact,"
+
+  (codes, added) = each(
+    ("P1,P2,P3,P5,P6", "Piece 4 (P4)"),
+    ("P2", "Piece 1 (P1), Piece 3 (P3), Piece 4 (P4) and 2 others"),
+  )
+  row = county.chosen_row("--only {codes} {each("", "--by-district")}")
+  expect row[..15] == whole[..15]
+  expect row[15] == "Also includes {added}, to cover the same land every year."
+}
+
+test "a code is matched as it's published, and one with a comma can't be chosen" {
+  places: List<Place> = [place_with("-Å", 1, 10), place_with("A,B", 2, 10)]
+  county = County { in_2015: places, in_2016: places }
+  expect county.first_rows("--only=-Å").map(row => row[0]) == ["'-Å"]
+  stderr = "oldfigures: --only: no district has the code A on 2016-12-31\n"
+  expect county.run("--only A,B") == CommandResult { exit_code: 2, stderr }
+}

@@ -35,7 +35,7 @@ data Options {
   only: CodeList?,             // keep only the rows for these districts of the map, as in D2,D3
   compare: PeriodLength?,      // compare the first N years with the last N
   withheld_max: WithheldMax?,  // with --compare: no withheld count is above M
-  total: Bool,                 // with --compare: add a last row for the whole country
+  total: Bool,                 // with --compare: add rows for --only's districts and the country
   out: cli.File?,              // where to save the table (default: print it)
 }
   where from <= to, "--from is after --to",

@@ -21,7 +21,7 @@ pub data Style {
 fn Style.keeps(self, code: Str) -> Bool { @only?.has(code) else true }
 
 // A group can't be divided, so one chosen district keeps all of it.
-fn Style.keeps_area(self, register: Register, area: Area) -> Bool {
+pub fn Style.keeps_area(self, register: Register, area: Area) -> Bool {
   area.districts.any(id => @keeps(register.districts[id].code))
 }
 
@@ -179,6 +179,15 @@ fn footnote(register: Register, area: Area, year: Year, count: Total, base: Tota
 pub fn group_notes(area: Area) -> List<Text> {
   if area.districts.size <= 1 { return [] }
   ["Combines {area.districts.size} districts, to cover the same land every year."]
+}
+
+// Names the districts that weren't chosen, but are in a group with one that was.
+pub fn unchosen_notes(register: Register, all_areas: [Area], style: Style) -> List<Text> {
+  added = all_areas
+    .filter(area => style.keeps_area(register, area))
+    .flat_map(area => area.districts.filter(id => not style.keeps(register.districts[id].code)))
+  if added.is_empty() { return [] }
+  ["Also includes {district_list(register, added)}, to cover the same land every year."]
 }
 
 fn total_notes(register: Register, series: Str, total: Total) -> List<Text> {
