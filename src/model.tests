@@ -651,3 +651,72 @@ test "--only keeps just the chosen districts' rows, unchanged, and every warning
   expect world.run("{flags} --only {codes.join(",")}")
     == CommandResult { stdout: kept, stderr: whole.stderr }
 }
+
+test "the chosen districts add up their areas, and allow for a withheld figure once" (
+  any_world: World,
+  years: [Year; 5],
+  count: YearCount,
+  year_with_gaps: u8,
+  picks: Picks,
+  method: Method,
+) {
+  var world = any_world.for_comparing(years, count, year_with_gaps % 16)
+  length = count / 2
+  if count % 2 == 1 { world.years[length] = world.years[0] }  // So both tables have the same areas.
+
+  var flags = "--only {world.picked_codes(picks).join(",")}"
+  if method is :estimate { flags.add(" --estimate") }
+  yearly = csv.decode<Row>(world.run(flags).stdout, ',')
+  rows = csv.decode<ComparedRow>(world.compare("{flags} --total --withheld-max 7").stdout, ',')
+  expect (rows.size - 2) * count == yearly.size
+
+  chosen = rows[rows.size - 2]
+  before = yearly.filter(row => row.year < first_year + length)
+  after = yearly.filter(row => row.year >= first_year + count - length)
+  expect chosen.count_before == sum_unless_blank(before.map(row => row.count))
+  expect chosen.base_before == sum_unless_blank(before.map(row => row.base))
+  expect chosen.count_after == sum_unless_blank(after.map(row => row.count))
+  expect chosen.base_after == sum_unless_blank(after.map(row => row.base))
+
+  low = less(
+    per_thousand(after.sum(row => row.least()), chosen.base_after),
+    per_thousand(most_together(before, 7), chosen.base_before),
+  )
+  high = less(
+    per_thousand(most_together(after, 7), chosen.base_after),
+    per_thousand(before.sum(row => row.least()), chosen.base_before),
+  )
+  expect_rounded(chosen.change_low, low)
+  expect_rounded(chosen.change_high, high)
+
+  expect (chosen.status == "incomplete") == (before + after).any(row => row.status == "incomplete")
+  if (before + after).all(row => row.status == "exact") { expect chosen.status == "exact" }
+  if chosen.status == "exact" {
+    expect chosen.count_before == before.sum(row => amount(world.land_of(row), :homes, row.year))
+    expect chosen.count_after == after.sum(row => amount(world.land_of(row), :homes, row.year))
+  }
+}
+
+// An edition withholds only one figure, however many of these rows need it.
+fn most_together(rows: [Row], limit: Int) -> Int? {
+  if rows.any(row => row.most(limit) is none) { return none }
+  years_with_gaps = Set.of(rows.filter(row => row.count is none).map(row => row.year))
+  rows.sum(row => row.least()) + limit * years_with_gaps.size
+}
+
+test "if every district is chosen, their row only begins differently from the country's" (
+  any_world: World,
+  years: [Year; 5],
+  count: YearCount,
+  year_with_gaps: u8,
+  method: Method,
+) {
+  var world = any_world.for_comparing(years, count, year_with_gaps % 16)
+  world.asked_era = Era(world.map_era())
+  flags = "--total --withheld-max 7" + (if method is :estimate { " --estimate" } else { "" })
+  whole = world.compare(flags).stdout
+  (others, some(ending)) =
+    whole.cut_text("all districts,All districts,,") else panic("there's a total")
+  expect world.compare("{flags} --only {world.codes(world.map_era()).join(",")}").stdout
+    == "{others}chosen districts,Chosen districts,,{ending}all districts,All districts,,{ending}"
+}

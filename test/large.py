@@ -71,7 +71,7 @@ def table(*options):
     assert run.stderr.splitlines()[:-1] == warnings
     with open("table.csv", newline="") as file:
         rows = list(csv.DictReader(file))
-    print(f"{options}: {len(rows)} rows in {time.monotonic() - started:.1f}s")
+    print(f"{str(options):.100}: {len(rows)} rows in {time.monotonic() - started:.1f}s")
     return rows
 
 
@@ -102,3 +102,10 @@ assert (country["count_before"], country["status"]) == ("", "incomplete")
 for column, series, period in [("base_before", "population", years[:5]), ("count_after", "homes", years[5:])]:
     published = sum(sum(releases[series, year][1].values()) for year in period)
     assert sum(int(row[column]) for row in rows) == int(country[column]) == published
+
+# Linux allows 128 KB in one argument, so this is about the longest list there can be.
+picked = set(rng.sample(codes, 21_000))
+*kept, chosen, last = table("--compare=5", "--estimate", "--withheld-max=500", "--total", f"--only={','.join(picked)}")
+assert kept == [row for row in rows if row["area"] in picked] and last == country
+for column in ["base_before", "count_after", "base_after"]:
+    assert int(chosen[column]) == sum(int(row[column]) for row in kept)
