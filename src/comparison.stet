@@ -30,9 +30,11 @@ pub fn csv_table(
 ) -> Text {
   require years.size >= 2 and years.size % 2 == 0
 
-  // Each row is worked out from one area's own totals, or the country's, as the user asked.
+  // Each row is worked out from one area's own totals, or the chosen districts' or the country's,
+  // as the user asked.
   claim before row_ending(_, used_years, history, _, scale, limit) {
     layout = areas.lay_out(register, style.map_date, style.method)
+    is_chosen = chosen_areas(register, layout, style)
     used_years.size == years.size
       and scale == style.scale
       and limit == withheld_max
@@ -46,6 +48,12 @@ pub fn csv_table(
             and totals.is_total_of(history.bases[y], layout, base_sources, a)
         }
       })
+        or (has_total and style.only is not none and every y, year in years {
+          figures.join(register, year.counts) returns count_sources
+            and figures.join(register, year.bases) returns base_sources
+            and totals.is_chosen_total(history.counts[y], layout, count_sources, is_chosen)
+            and totals.is_chosen_total(history.bases[y], layout, base_sources, is_chosen)
+        })
         or (has_total and every y, year in years {
           figures.join(register, year.counts) returns count_sources
             and figures.join(register, year.bases) returns base_sources
@@ -69,7 +77,7 @@ pub fn csv_table(
   }
 
   if has_total and style.only is not none {
-    is_chosen = layout.areas.map(area => style.keeps_area(register, area))
+    is_chosen = chosen_areas(register, layout, style)
     chosen = History {
       counts: years.map(
         year => totals.chosen_together(layout, figures.join(register, year.counts), is_chosen)
@@ -77,6 +85,16 @@ pub fn csv_table(
       bases: years.map(
         year => totals.chosen_together(layout, figures.join(register, year.bases), is_chosen)
       ),
+    }
+
+    prove every y, year in years {
+      figures.join(register, year.counts) returns sources
+        and totals.is_chosen_total(chosen.counts[y], layout, sources, is_chosen)
+    }
+
+    prove every y, year in years {
+      figures.join(register, year.bases) returns sources
+        and totals.is_chosen_total(chosen.bases[y], layout, sources, is_chosen)
     }
 
     notes = report.unchosen_notes(register, layout.areas, style)
@@ -96,6 +114,14 @@ pub fn csv_table(
   }
 
   out
+}
+
+// Says for each area whether it has a chosen district.
+fn chosen_areas(register: Register, layout: areas.Layout, style: Style) -> List<Bool> {
+  claim result.size == layout.areas.size
+  claim every a, area in layout.areas { result[a] == style.keeps_area(register, area) }
+
+  layout.areas.map(area => style.keeps_area(register, area))
 }
 
 // A row's CSV, from its first count to its footnote, which begins with `first_notes`.

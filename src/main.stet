@@ -216,6 +216,10 @@ fn fetch_register(
 
 // Fails at the first code that no district has on the map's date.
 fn check_chosen(history: Register, codes: Set<Text>, map_date: Date) {
+  claim succeeds == every code in codes {
+    any district in history.districts { district.code == code and district.exists_on(map_date) }
+  }
+
   on_map = history.codes_on(map_date)
   for code in codes {
     if not on_map.has(code) {
@@ -306,6 +310,13 @@ fn run(options: Options) {
             }
           }
       }
+  }
+
+  // The codes are those that were asked for, and each is on the map.
+  claim before make_table(history, _, style, _) {
+    identical(style.only, options.chosen_codes())
+      and (style.only is none) == (options.only is none)
+      and if style.only is some(codes) { check_chosen(history, codes, style.map_date) returned _ }
   }
 
   (publisher, surveyor) = connect() catch e { fail Failure.bad_setting("{e}") }

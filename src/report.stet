@@ -22,6 +22,12 @@ fn Style.keeps(self, code: Str) -> Bool { @only?.has(code) else true }
 
 // A group can't be divided, so one chosen district keeps all of it.
 pub fn Style.keeps_area(self, register: Register, area: Area) -> Bool {
+  claim if @only is some(codes) {
+    result == any id in area.districts {
+      id < register.districts.size and codes.has(register.districts[id].code)
+    }
+  }
+
   area.districts.any(id => @keeps(register.districts[id].code))
 }
 
@@ -82,6 +88,20 @@ pub fn csv_table(register: Register, years: [Year], style: Style) -> Text {
 
 // The headings of those of an area's rows that the table keeps.
 pub fn kept_headings(register: Register, area: Area, style: Style) -> List<[Text; 3]> {
+  spec usual = headings(register, area, style.by_district)
+
+  // **Without a choice, every row is kept.** With one, just those that have a chosen district are.
+  claim if style.only is none and area.districts.size > 0 { result == usual }
+  claim if style.only is some(codes) {
+    if style.by_district {
+      result == usual.filter(heading => codes.has(heading[0]))
+    } else if style.keeps_area(register, area) {
+      result == usual
+    } else {
+      result.is_empty()
+    }
+  }
+
   all = headings(register, area, style.by_district)
   if style.by_district { return all.filter(heading => style.keeps(heading[0])) }
   if style.keeps_area(register, area) { all } else { [] }

@@ -156,11 +156,62 @@ pub spec fn is_country_total(total: Total, sources: [Source]) -> Bool {
     and total.estimated_from.is_empty()
 }
 
+spec fn chosen_shares(shares: [Share], is_chosen: [Bool]) -> [Share] {
+  shares.filter(share => is_chosen.get(share.area) == true)
+}
+
+spec fn chosen_parts(shares: [Share], is_chosen: [Bool]) -> Int {
+  chosen_shares(shares, is_chosen).sum(share => share.parts)
+}
+
+spec fn is_chosen_gap(source: Source, shares: [Share], is_chosen: [Bool]) -> Bool {
+  source.figure is not :published(_) and chosen_shares(shares, is_chosen).size > 0
+}
+
+// How many rounded pieces of a count are chosen. If they all are, it's whole, and has no rounding.
+spec fn rounded_pieces(source: Source, shares: [Share], is_chosen: [Bool]) -> Int {
+  pieces = chosen_shares(shares, is_chosen).size
+  if source.figure is :published(_) and pieces < shares.size { pieces } else { 0 }
+}
+
+// The total is made of the figures for the chosen land. A district whose pieces are all chosen
+// counts exactly, and each chosen piece of any other is off by less than one.
+pub spec fn is_chosen_total(
+  total: Total,
+  layout: Layout,
+  sources: [Source],
+  is_chosen: [Bool],
+) -> Bool {
+  exact = sources.sum(
+    source => published_amount(source.figure) * chosen_parts(shares_of(layout, source), is_chosen)
+  )
+  rounding = sources.sum(source => rounded_pieces(source, shares_of(layout, source), is_chosen))
+    * (all_parts - 1)
+  estimates =
+    sources.filter(source => rounded_pieces(source, shares_of(layout, source), is_chosen) > 0)
+  total.known >= 0
+    and -rounding <= total.known * all_parts - exact <= rounding
+    and total.estimated_from == estimates.map(source => source.district)
+    and total.gaps
+      == sources.filter(source => is_chosen_gap(source, shares_of(layout, source), is_chosen))
+}
+
 // Returns one total for the areas that `is_chosen` marks. Adding up their own totals would give the
 // same count, but would repeat a shared gap, and call a count an estimate even if it's all there.
 pub fn chosen_together(layout: Layout, sources: [Source], is_chosen: [Bool]) -> Total {
+  require is_chosen.size == layout.areas.size
+
+  // **Each figure is counted once,** if any of its land is chosen.
+  claim is_chosen_total(result, layout, sources, is_chosen)
+
+  // **Choosing everything gives the country.**
+  claim if not is_chosen.has(false) { is_country_total(result, sources) }
+
   var total = Total {}
-  for source in sources {
+  for at, source in sources {
+    invariant is_chosen_total(total, layout, sources[..at], is_chosen)
+    invariant if not is_chosen.has(false) { is_country_total(total, sources[..at]) }
+
     shares = layout.shares[source.district]
     if not shares.any(share => is_chosen[share.area]) { continue }
     :published(count) = source.figure else {
@@ -178,8 +229,16 @@ pub fn chosen_together(layout: Layout, sources: [Source], is_chosen: [Bool]) -> 
 
 // The count is shared among all its areas first, so that the pieces are those in the areas' rows.
 fn chosen_part(count: Count, shares: [Share], is_chosen: [Bool]) -> Int {
+  proved require divides_land(shares)
+  claim result >= 0 and is_near(result, count, chosen_shares(shares, is_chosen))
+  claim if chosen_shares(shares, is_chosen).size == shares.size { result == count }
+
+  pieces = areas.share_out(count, shares)
   var part = 0
-  for i, piece in areas.share_out(count, shares) {
+  for i, piece in pieces {
+    invariant part >= 0 and is_near(part, count, chosen_shares(shares[..i], is_chosen))
+    invariant if chosen_shares(shares[..i], is_chosen).size == i { part == pieces[..i].sum() }
+
     if is_chosen[shares[i].area] { part += piece }
   }
 

@@ -1,4 +1,4 @@
-// What the proof of `add_up` knows partway through.
+// What the proofs of `add_up` and `chosen_together` know partway through.
 part of totals
 
 // What `is_total_of` says of all the sources, for just one more.
@@ -35,4 +35,11 @@ spec fn has_added_up_to(
       area < after.size and has_added(before[area], after[area], source, shares, area)
     })
     and every area, total in after { reaches(shares[..done], area) or total == before[area] }
+}
+
+// It's what these shares of the count come to, but for rounding each one.
+spec fn is_near(part: Int, count: Int, shares: [Share]) -> Bool {
+  rounding = shares.size * (all_parts - 1)
+  error = part * all_parts - count * shares.sum(share => share.parts)
+  -rounding <= error <= rounding
 }
