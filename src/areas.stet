@@ -356,16 +356,20 @@ fn kept_whole(register: Register, heir_of: [Size?], map_date: Date, method: Meth
   for id, district in register.districts {
     // The prover can find these, but they show why one pass is enough: links only lead forward.
     invariant is_whole.size == register.districts.size
+
+    // A district that can't be shared out stays whole.
     invariant every k in 0..is_whole.size {
       is_whole[k] or may_share_out(register.districts, k, map_date, method)
     }
 
+    // The districts that are done never need another look.
     invariant every k in 0..id {
       if is_whole[k] {
         every link in register.districts[k].links { is_whole[link.to] }
       }
     }
 
+    // So far, each whole district has to be.
     invariant every other: List<Size?> {
       if is_comparable(other, register.districts, map_date, method) {
         every k in 0..is_whole.size {

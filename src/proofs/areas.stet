@@ -112,5 +112,4 @@ proof fn shares_carry(
 proof fn matching_follows_links(own: [Share], links: [Link], shares: [List<Share>]) {
   require matches_successors(own, links, shares)
   claim follows_links(own, links, shares)
-  prove shares[links[0].to] == own
 }
