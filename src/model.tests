@@ -637,9 +637,13 @@ test "--only keeps just the chosen districts' rows, unchanged, and every warning
 ) {
   var flags: Text = if method is :estimate { "--estimate" } else { "" }
   if by_district { flags.add(" --by-district") }
-  if is_compared and world.years.size > 1 { flags.add(" --compare 1") }
+  var used = copy world
+  if is_compared and world.years.size > 1 {
+    flags.add(" --compare 1")
+    used.years = [world.years[0], world.years[world.years.size - 1]]  // These set the map's date.
+  }
 
-  codes = world.picked_codes(picks)
+  codes = used.picked_codes(picks)
   whole = world.run(flags)
   lines = whole.stdout.lines()
   var kept = ""
@@ -650,6 +654,14 @@ test "--only keeps just the chosen districts' rows, unchanged, and every warning
 
   expect world.run("{flags} --only {codes.join(",")}")
     == CommandResult { stdout: kept, stderr: whole.stderr }
+}
+
+test "a code that's only used between the periods can't be chosen" {
+  quiet = quiet_world([(0, 0), (0, 1), (0, 0)], none)
+  world = World { ..quiet, plots: [Plot { ..quiet.plots[0], moves: [(1, :c)] }; 6] }
+  stderr = "oldfigures: --only: no district has the code c on 2015-01-01\n"
+  expect world.run("--only c").exit_code == 0
+  expect world.run("--only c --compare 1") == CommandResult { exit_code: 2, stderr }
 }
 
 test "the chosen districts add up their areas, and allow for a withheld figure once" (
