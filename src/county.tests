@@ -14,8 +14,9 @@ data Place is Json {
   name: Text,
   homes: Int = 101,
   people: Int = 1000,
-  withheld: Text? = none,  // the series that withholds its figure
-  left_out: Text? = none,  // the series that doesn't list it
+  withheld: Text? = none,            // the series that withholds its figure
+  left_out: Text? = none,            // the series that doesn't list it
+  written: Map<Text, Text> = Map(),  // for a series, its figure's fields after the code, as JSON
 }
 
 // A change is written as "2016-04-01 A B", or with a weight as "2016-04-01 A B 0.25".
@@ -27,9 +28,11 @@ fn County.places(self, year: Str) -> [Place] {
 
 fn County.figures_page(self, series: Str, year: Str) -> Text {
   rows = @places(year).filter(place => place.left_out != series).map(place => {
-    if place.withheld == series { return `{"code":"` + place.code + `","withheld":true}` }
+    start = `{"code":"` + place.code + `",`
+    if place.written.get(series) is some(fields) { return "{start}{fields}\}" }
+    if place.withheld == series { return start + `"withheld":true}` }
     count = if series == "homes" { place.homes } else { place.people }
-    `{"code":"` + place.code + `","count":` + "{count}\}"
+    start + `"count":` + "{count}\}"
   })
 
   `{"boundaries_on":"` + year + `-12-31","figures":[` + rows.join(",") + "]\}"
@@ -347,4 +350,33 @@ test "a code is matched as it's published, and one with a comma can't be chosen"
   expect county.first_rows("--only=-Å").map(row => row[0]) == ["'-Å"]
   stderr = "oldfigures: --only: no district has the code A on 2016-12-31\n"
   expect county.run("--only A,B") == CommandResult { exit_code: 2, stderr }
+}
+
+// ## Figures with other fields
+
+// Ash builds 100 homes in 2015, and one of its figures for 2016 has these fields after its code.
+fn ash_with(series: Str, fields: Str) -> County {
+  ash = Place { code: "A", name: "Ash", homes: 100, people: 10_000 }
+  var later = copy ash
+  later.written[series] = fields
+  County { in_2015: [ash], in_2016: [later] }
+}
+
+test "a figure with a flag that isn't known is refused" {
+  series = each("homes", "population")
+  (fields, flag) = each(
+    (`"suppressed":true`, "suppressed"),
+    (`"Withheld":true`, "Withheld"),
+    (`"name":"Ash"`, "name"),
+    (`"suppressed":true,"withheld":false`, "suppressed"),
+  )
+  stderr = "oldfigures: can't get {series} for 2016 from the statistics service: "
+    + "the figure for A has the unknown field \"{flag}\"\n"
+  expect ash_with(series, `"count":0,` + fields).run("--compare 1")
+    == CommandResult { exit_code: 3, stderr }
+}
+
+test "a withheld figure may have other fields" {
+  expect ash_with("homes", `"count":0,"withheld":true,"reason":"small"`).compared("")
+    == ["A  100,10000,10.00,,10000,,,,-10.00,,unknown,incomplete"]
 }
