@@ -35,6 +35,29 @@ test "whatever stands in for a withheld count, the page is read" (number: Int, w
   expect fetched([page_of(rows)]).figures.values() == [:withheld, :published(7)]
 }
 
+test "no field that isn't known gets through, unless its figure is withheld" (
+  drawn: Text,
+  value: json.Sample,
+  count: Count?,
+  withheld: Bool?,
+  position: u8,
+) {
+  var fields: List<Text> = [`"code":"A"`]
+  if count is some(number) { fields.push("\"count\":{number}") }
+  if withheld is some(flag) { fields.push("\"withheld\":{flag}") }
+
+  name = each(drawn, "", "rest", "Count", "withheld ")
+  if ["code", "count", "withheld"].has(name) { return }
+  fields.insert(position % (fields.size + 1), "{json.quote(name)}:{value.tree().json()}")
+  page = page_of(`{"code":"B","count":7},{` + fields.join(",") + "\}")
+  if withheld == true {
+    expect fetched([page]).figures.values() == [:published(7), :withheld]
+  } else {
+    message = "the figure for A has the unknown field \"{name}\""
+    expect fetched([page]) fails BadReply { message }
+  }
+}
+
 test "every page is read, and names are escaped" {
   var http = web.FakeHttp {
     replies: [
