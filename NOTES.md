@@ -27,10 +27,14 @@
     `--withheld-max`.
 13. Each row that `--only` keeps is exactly as it is without `--only`, and without it every row is
     kept.
+14. A figure with a flag that the program doesn't know never becomes a number.
 
 ## Other rules
 - A figure that's marked as withheld is withheld, whatever stands in for its count.
 - Any other negative count is refused, with exit 3.
+- A figure's unknown field is refused whatever its value, even `false` or `null`, and even if there's
+  no count. Of several, the message names the first.
+- A figure that has the same field twice is refused with exit 3, even if it's withheld.
 - Land can't enter or leave the country. A district that appears from nowhere or vanishes is
   refused, with exit 1.
 - A district that a year's figures leave out, or give no count, makes its totals incomplete. A whole

@@ -8,9 +8,11 @@ type Call = figures | districts | changes
 // Each page lists the districts with these numbers. All but the last offer another page.
 fn serving(pages: [List<Int>]) -> web.FakeHttp {
   replies = List.filled_by(pages.size, i => {
-    // The rows and the page have the fields for all three calls, and each skips the others'.
+    // The rows and the page have the fields for all three calls, and each skips the others'. A
+    // figure only does so if it's withheld.
     rows = pages[i].map(
-      n => "\{\"code\":\"D{n}\",\"name\":\"\",\"date\":\"2016-01-01\",\"from\":\"A\",\"to\":\"D{n}\"\}"
+      n => "\{\"code\":\"D{n}\",\"withheld\":true,\"name\":\"\","
+        + "\"date\":\"2016-01-01\",\"from\":\"A\",\"to\":\"D{n}\"\}"
     )
     lists = Call.all.map(call => "\"{call.name}\":[{rows.join(",")}]")
     next = if i + 1 < pages.size { "\"{i + 1}\"" } else { "null" }

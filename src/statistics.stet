@@ -12,11 +12,21 @@ pub fn at(url: Url) -> Statistics { Statistics { api: service.client(url) } }
 
 // A withheld figure may have any placeholder for its count, such as 0, -1 or "x". So a count is
 // only read once its figure is known not to be withheld.
-data Row { code: Code, count: RawJson? = none, withheld: Bool = false }
+data Row { code: Code, count: RawJson? = none, withheld: Bool = false, others: json.Unknown }
 data Page is Json { boundaries_on: Date, figures: List<Row>, next: Text? = none }
+
+data Others is Json { fields: json.Unknown }
+
+// A json.Unknown only gives up its names by being written out.
+fn first_name(fields: json.Unknown) -> Text {
+  json.decode<Map<Text, RawJson>>(json.encode(Others { fields })).keys()[0]
+}
 
 fn Row.figure(self) -> Figure {
   claim if @withheld { succeeds and result is :withheld }
+
+  // **An unknown flag never becomes a number.** It may mean that the count isn't a real one.
+  claim if succeeds and not @withheld { @others == json.Unknown.empty() }
   claim if succeeds and not @withheld {
     if @count is some(raw) and raw.decode<Count?>() returns some(count) {
       result == :published(count)
@@ -26,6 +36,11 @@ fn Row.figure(self) -> Figure {
   }
 
   if @withheld { return :withheld }
+  if @others != json.Unknown.empty() {
+    name = first_name(@others)
+    fail BadReply { message: "the figure for {@code} has the unknown field \"{name}\"" }
+  }
+
   raw = @count else return :missing
   count = raw.decode<Count?>() catch e {
     fail BadReply { message: "the count for {@code} {e.reason}" }

@@ -1,3 +1,5 @@
+import error
+
 // Fetches a release from a service that sends these pages.
 fn fetched(pages: [Str]) -> Release {
   with Http = web.FakeHttp { replies: pages.map(page => web.reply(200, page)) } {
@@ -11,7 +13,7 @@ fn page_of(rows: Str, next: Str = "null", date: Str = "2015-01-01") -> Text {
 
 test "only a count that isn't withheld is published" {
   rows = [
-    `{"code":"A","count":0,"rate":9.5}`,
+    `{"code":"A","count":0}`,
     `{"code":"B","withheld":true}`,
     `{"code":"C","count":0,"withheld":true}`,
     `{"code":"D","count":null}`,
@@ -56,6 +58,20 @@ test "no field that isn't known gets through, unless its figure is withheld" (
     message = "the figure for A has the unknown field \"{name}\""
     expect fetched([page]) fails BadReply { message }
   }
+}
+
+test "an unknown field is named even if it's escaped, or its value or the count is odd" {
+  deep = "[".repeat(500) + "]".repeat(500)
+  fields = each(Text(`"x":{"a":1,"a":2}`), `"\u0078":1`, `"x":` + deep, `"count":"n/a","x":1`)
+  message = `the figure for A has the unknown field "x"`
+  expect fetched([page_of(`{"code":"A",` + fields + "\}")]) fails BadReply { message }
+  expect fetched([page_of(`{"code":"A","withheld":true,` + fields + "\}")]).figures["A"]
+    is :withheld
+}
+
+test "a figure can't have the same field twice" {
+  fields = each(`"count":1,"count":2`, `"x":1,"x":2`, `"withheld":true,"x":1,"x":2`)
+  expect fetched([page_of(`{"code":"A",` + fields + "\}")]) fails error.Error { .. }
 }
 
 test "every page is read, and names are escaped" {
