@@ -1,5 +1,5 @@
 // These tests run the whole command on counties that are written out in full. Each has figures for
-// 2015 and 2016, on the boundaries of that year's last day.
+// every year, on the boundaries of that year's last day.
 import csv
 import json { Json }
 import server/scenarios {
@@ -20,10 +20,16 @@ data Place is Json {
 }
 
 // A change is written as "2016-04-01 A B", or with a weight as "2016-04-01 A B 0.25".
-data County { in_2015: List<Place>, in_2016: List<Place>, changes: List<Text> = [] }
+data County {
+  earlier: List<Place>,
+  later: List<Place>,
+  later_from: Text = "2016",  // the first year that has the later places
+  changes: List<Text> = [],
+  years: Text = "--from 2015 --to 2016",
+}
 
 fn County.places(self, year: Str) -> [Place] {
-  if year == "2015" { @in_2015 } else { @in_2016 }
+  if year < @later_from { @earlier } else { @later }
 }
 
 fn County.figures_page(self, series: Str, year: Str) -> Text {
@@ -72,7 +78,7 @@ fn County.run(self, flags: Str = "") -> CommandResult {
       "GEOGRAPHY_URL={peer_address("geography")}",
     ]
     scenarios.run(main.main, autostart: false, settings: variables, () => {
-      result = run_command("homes --from 2015 --to 2016 {flags}")
+      result = run_command("homes {@years} {flags}")
     })
   }
 
@@ -90,9 +96,9 @@ fn County.first_rows(self, flags: Str = "") -> List<List<Text>> {
 
 // Ash (A) splits into P1, P2 and so on, with a piece for each of these weights.
 fn split_by(weights: Str) -> County {
-  var county = County { in_2015: [Place { code: "A", name: "Ash" }], in_2016: [] }
+  var county = County { earlier: [Place { code: "A", name: "Ash" }], later: [] }
   for i, weight in weights.words().list() {
-    county.in_2016.push(Place { code: "P{i + 1}", name: "Piece {i + 1}" })
+    county.later.push(Place { code: "P{i + 1}", name: "Piece {i + 1}" })
     county.changes.push("2016-04-01 A P{i + 1} {weight}")
   }
 
@@ -138,11 +144,11 @@ const map_line = "oldfigures: the table is for a map of the districts on 2016-12
 // Ash and Birch exchange their codes.
 fn swapped(changes: List<Text>) -> County {
   County {
-    in_2015: [
+    earlier: [
       Place { code: "A", name: "Ash", homes: 100 },
       Place { code: "B", name: "Birch", homes: 10 },
     ],
-    in_2016: [
+    later: [
       Place { code: "B", name: "Ash", homes: 100 },
       Place { code: "A", name: "Birch", homes: 10 },
     ],
@@ -191,8 +197,8 @@ test "a warning is one whole line, whatever is in a name" {
     ("Ash\u{2028}\u{85}\u{1b}[2J", `Ash\xe2\x80\xa8\xc2\x85\x1b[2J`),
   )
   county = County {
-    in_2015: [Place { code: "A", name: "Ash" }],
-    in_2016: [Place { code: "A", name }],
+    earlier: [Place { code: "A", name: "Ash" }],
+    later: [Place { code: "A", name }],
   }
 
   expect county.run().stderr
@@ -204,8 +210,8 @@ test "a warning is one whole line, whatever is in a name" {
 
 // Ash (A) splits into B and C without weights, B goes to D, and D splits into Elm and Fir.
 const ash_to_elm_and_fir = County {
-  in_2015: [Place { code: "A", name: "Ash" }],
-  in_2016: [Place { code: "E", name: "Elm" }, Place { code: "F", name: "Fir" }],
+  earlier: [Place { code: "A", name: "Ash" }],
+  later: [Place { code: "E", name: "Elm" }, Place { code: "F", name: "Fir" }],
   changes: [
     "2016-02-01 A B", "2016-02-01 A C", "2016-03-01 B D", "2016-04-01 D E 0.6",
     "2016-04-01 D F 0.4",
@@ -226,15 +232,15 @@ test "a split without weights is estimated once its pieces have rejoined" {
 
 test "a split without weights is a group while one piece stays apart" {
   var county = ash_to_elm_and_fir
-  county.in_2016.push(Place { code: "C", name: "Cedar" })
+  county.later.push(Place { code: "C", name: "Cedar" })
   expect county.first_rows("--estimate").map(row => "{row[0]}: {row[2]}") == ["group C: C E F"]
 }
 
-// ## Comparing the two years
+// ## Comparing two periods
 
 // Each row's area, and then its cells from `count_before` to `status`.
-fn County.compared(self, flags: Str) -> List<Text> {
-  run = @run("--compare 1 {flags}")
+fn County.compared(self, flags: Str, length: Int = 1) -> List<Text> {
+  run = @run("--compare {length} {flags}")
   expect run.exit_code == 0
   csv.rows(run.stdout, ',')[1..].map(row => "{row[0]}  {row[3..15].join(",")}")
 }
@@ -245,7 +251,7 @@ fn place_with(code: Str, homes: Int, people: Int) -> Place {
 
 test "a comparison copes with halves, zeros and gaps" {
   county = County {
-    in_2015: [
+    earlier: [
       place_with("A", 2, 200_000),
       place_with("B", 1, 300_000),
       place_with("C", 1, 3),
@@ -255,7 +261,7 @@ test "a comparison copes with halves, zeros and gaps" {
       place_with("G", 3, 1000),
       Place { ..place_with("H", 3, 1000), withheld: "population" },
     ],
-    in_2016: [
+    later: [
       place_with("A", 1, 200_000),
       place_with("B", 1, 300_001),
       place_with("C", 2, 6),
@@ -281,8 +287,8 @@ test "a comparison copes with halves, zeros and gaps" {
 
 test "each piece of a split allows for all of a withheld figure, but the country does so once" {
   county = County {
-    in_2015: [Place { code: "A", name: "Ash", withheld: "homes" }],
-    in_2016: [place_with("E", 6, 600), place_with("F", 2, 400)],
+    earlier: [Place { code: "A", name: "Ash", withheld: "homes" }],
+    later: [place_with("E", 6, 600), place_with("F", 2, 400)],
     changes: ["2016-04-01 A E 0.6", "2016-04-01 A F 0.4"],
   }
 
@@ -301,8 +307,8 @@ test "a comparison gets the same warnings" {
 
 test "the chosen pieces of a split allow for its withheld figure once" {
   county = County {
-    in_2015: [Place { code: "A", name: "Ash", withheld: "homes" }],
-    in_2016: [place_with("E", 6, 300), place_with("F", 2, 200), place_with("G", 1, 500)],
+    earlier: [Place { code: "A", name: "Ash", withheld: "homes" }],
+    later: [place_with("E", 6, 300), place_with("F", 2, 200), place_with("G", 1, 500)],
     changes: ["2016-04-01 A E 0.3", "2016-04-01 A F 0.2", "2016-04-01 A G 0.5"],
   }
 
@@ -346,7 +352,7 @@ test "part of a group brings in the rest, and the footnote names those districts
 
 test "a code is matched as it's published, and one with a comma can't be chosen" {
   places: List<Place> = [place_with("-Å", 1, 10), place_with("A,B", 2, 10)]
-  county = County { in_2015: places, in_2016: places }
+  county = County { earlier: places, later: places }
   expect county.first_rows("--only=-Å").map(row => row[0]) == ["'-Å"]
   stderr = "oldfigures: --only: no district has the code A on 2016-12-31\n"
   expect county.run("--only A,B") == CommandResult { exit_code: 2, stderr }
@@ -357,9 +363,7 @@ test "a code is matched as it's published, and one with a comma can't be chosen"
 // Ash builds 100 homes in 2015, and one of its figures for 2016 has these fields after its code.
 fn ash_with(series: Str, fields: Str) -> County {
   ash = Place { code: "A", name: "Ash", homes: 100, people: 10_000 }
-  var later = copy ash
-  later.written[series] = fields
-  County { in_2015: [ash], in_2016: [later] }
+  County { earlier: [ash], later: [Place { ..ash, written: Map.of_pairs([(series, fields)]) }] }
 }
 
 test "a figure with a flag that isn't known is refused" {
