@@ -180,6 +180,39 @@ test "a swap that's recorded gets no warning" {
   expect swapped(["2016-12-31 A B", "2016-12-31 B A"]).run().stderr == map_line
 }
 
+test "a change in one year doesn't hide a swap in another that has no figures" {
+  county = County {
+    ..swapped(["2017-01-01 A A", "2017-01-01 B B"]),
+    later_from: "2020",
+    years: each(
+      "--from 2015 --to 2024 --compare 2",
+      "--from 2015 --to 2016 --map-date 2024-12-31",
+      "--from 2015 --to 2024",
+    ),
+  }
+
+  run = county.run()
+  expect run.exit_code == 0 and run.stderr == """
+    oldfigures: check A: it is Ash on 2019-12-31 and Birch on 2020-12-31, with no change recorded
+    oldfigures: check B: it is Birch on 2019-12-31 and Ash on 2020-12-31, with no change recorded
+    oldfigures: the table is for a map of the districts on 2024-12-31
+
+    """
+}
+
+test "a swap between the periods keeps its table" {
+  county = County {
+    ..swapped(["2017-01-01 A A", "2017-01-01 B B"]),
+    later_from: "2020",
+    years: "--from 2015 --to 2024",
+  }
+
+  expect county.compared("", length: 2) == [
+    "A  200,2000,100.00,20,2000,10.00,-90.00,-90.00,-90.00,-90.00,down,exact",
+    "B  20,2000,10.00,200,2000,100.00,90.00,900.00,90.00,90.00,up,exact",
+  ]
+}
+
 test "there are no warnings without a table" {
   run = swapped([]).run("--out nowhere/new.csv")
   expect run.exit_code == 4 and not run.stderr.contains("check")
