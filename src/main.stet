@@ -163,6 +163,16 @@ fn fetch_register(
     }
   }
 
+  // **Names are checked in every year,** from the earliest date that's used to the latest.
+  claim before renamings.find(compared, _, _) {
+    used = figure_dates + [map_date]
+    every year: time.Year {
+      if (any date in used { date.year <= year }) and (any date in used { date.year >= year }) {
+        any date in compared { date.year == year }
+      }
+    }
+  }
+
   // Names are compared on just those dates, by their own lists and the register's changes.
   claim if succeeds {
     any renamings.find returned found { found == result.1 }

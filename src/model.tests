@@ -260,19 +260,23 @@ fn World.reach(self, era: Int, from: Str, target: Str) -> F64 {
   total
 }
 
-// A line for each code whose name changes between two eras in use, while its land doesn't.
+// An era is a calendar year. If nothing uses it, its names are those of its last day.
+fn World.checked_on(self, era: Int) -> Text {
+  if @figure_eras().has(era) or @map_era() == era { first_day(era) } else { "{2015 + era}-12-31" }
+}
+
+// A line for each code whose name changes from one era to the next, while its land doesn't.
 fn World.warnings(self) -> List<Text> {
-  used = Set.of(@figure_eras() + [@map_era()]).keys().sorted()
   var lines = List<Text>()
   for letter in Letter.all {
     code = letter.name
-    for i in 1..used.size {
-      (from, to) = (used[i - 1], used[i])
-      is_steady = [0, 1, 2].all(era => not from <= era < to or @keeps_its_land(era, code))
+    for to in @eras_that_matter()[1..] {
+      from = to - 1
+      is_steady = @keeps_its_land(from, code)
       if @codes(from).has(code) and is_steady and @name_of(code, from) != @name_of(code, to) {
         lines.push(
-          "oldfigures: check {code}: it is {@name_of(code, from)} on {first_day(from)} "
-            + "and {@name_of(code, to)} on {first_day(to)}, with no change recorded"
+          "oldfigures: check {code}: it is {@name_of(code, from)} on {@checked_on(from)} "
+            + "and {@name_of(code, to)} on {@checked_on(to)}, with no change recorded"
         )
       }
     }
@@ -418,12 +422,15 @@ fn quiet_world(eras: [(Era, Era)], asked_era: Era?) -> World {
   World { plots: [plot; 6], years, asked_era, unweighted: none }
 }
 
-test "the list of districts is checked on every date that's used, and no other" {
+test "the list of districts is checked in every year from the first date to the last, and no other" {
   asked_era = Era.of(each(-1..4))  // This is none for -1.
-  world = quiet_world(each([(0, 3), (2, 1)], [(3, 1), (0, 0)], [(1, 2), (1, 1)]), asked_era)
+  world = quiet_world(
+    each([(0, 3), (2, 1)], [(3, 1), (0, 0)], [(1, 2), (1, 1)], [(0, 0), (0, 0)]),
+    asked_era,
+  )
   stray = Era(each(0..4))
   run = world.run("", stray)
-  if world.figure_eras().has(stray) or asked_era == stray {
+  if world.eras_that_matter().has(stray) {
     expect run.exit_code == 1 and run.stdout == "" and run.stderr.contains("doesn't add up: z is")
   } else {
     expect run == world.run("") and run.exit_code == 0
@@ -439,7 +446,7 @@ test "a district that was renamed has its name of the map's date" {
   }
 }
 
-test "a district that isn't on the map has the last name that was fetched" {
+test "a district that isn't on the map has its name of the figures' last date" {
   quiet = quiet_world([(1, 0)], 3)
   plot = Plot { ..quiet.plots[0], moves: [(3, :b)] }
   expect World { ..quiet, plots: [plot; 6] }.rows(:group).map(row => row.footnote)
@@ -539,7 +546,7 @@ test "a comparison follows from the yearly table" (
   )
   rows = csv.decode<ComparedRow>(run.stdout, ',')
 
-  // A year between the periods has no say in the areas, the map's date or the warnings.
+  // The figures of a year between the periods have no say in the areas, the map or the warnings.
   length = count / 2
   var used = copy world
   if count % 2 == 1 { used.years[length] = used.years[0] }
