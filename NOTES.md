@@ -18,7 +18,7 @@
 7. If a service fails, or the services contradict each other, I get an error and no table.
 8. A split's weights are accepted just when rounding explains their total, and that total isn't 0.
 9. A code that changes its name between the dates used, with no change recorded, never passes in
-   silence.
+   silence. Names are checked in every calendar year, from the earliest date used to the latest.
 10. Had the unpublished counts been published, within my limit, `change` would lie from `change_low`
     to `change_high`, and any direction but `unknown` would be the same.
 11. A period's counts add up exactly to its years', and every rate and change comes from counts,

@@ -128,9 +128,30 @@ fn fetch_years(publisher: Statistics, options: Options) -> List<report.Year> {
   })
 }
 
+// Returns each date once, in order, except that the map's is last.
+fn dates_used(figure_dates: [Date], map_date: Date) -> List<Date> {
+  claim result.last() == map_date
+  claim every date in result { date == map_date or figure_dates.has(date) }
+  claim every date in figure_dates { result.has(date) }
+
+  Set.of(figure_dates).keys().filter(date => date != map_date).sorted() + [map_date]
+}
+
+fn fetch_lists(surveyor: Geography, dates: [Date]) -> List<Map<register.Code, Text>> {
+  claim if succeeds {
+    result.size == dates.size and every i, date in dates {
+      any Geography.districts(_, on) returned listed { on == date and identical(listed, result[i]) }
+    }
+  }
+
+  tasks.map(dates, max_tasks: service.max_calls, date => surveyor.districts(date) catch e {
+    fail Failure.not_fetched("can't get the districts of {date} from the geography service: {e}")
+  })
+}
+
 // Returns the register from the first of these dates to the last, checked against each date's list
-// of districts. If a district was renamed, its name is that of the map's date. Also returns the
-// renamings, which may hide changes that the register lacks.
+// of districts, and one for each year that they skip. If a district was renamed, its name is that
+// of the map's date. Also returns the renamings, which may hide changes that the register lacks.
 fn fetch_register(
   surveyor: Geography,
   figure_dates: [Date],
@@ -150,6 +171,20 @@ fn fetch_register(
   claim before Register.confirm(_, date, names) {
     any Geography.districts(_, on) returned listed { on == date and identical(listed, names) }
   }
+
+  // So is the end of each year that they skip, but its list gives no district a name.
+  claim if succeeds {
+    every date in renamings.skipped_year_ends(figure_dates + [map_date]) {
+      any Register.check(_, checked, names) returned _ {
+        checked == date
+          and any Geography.districts(_, on) returned listed {
+            on == date and identical(listed, names)
+          }
+      }
+    }
+  }
+
+  claim before Register.confirm(_, date, _) { date == map_date or figure_dates.has(date) }
 
   // The changes are those from the earliest of the dates to the latest. Any more would make groups
   // larger than they have to be.
@@ -179,8 +214,10 @@ fn fetch_register(
   }
 
   claim before renamings.find(compared, names, changes) {
-    (every date in figure_dates + [map_date] { compared.has(date) })
-      and (every date in compared { (figure_dates + [map_date]).has(date) })
+    used = figure_dates + [map_date]
+    (every date: Date {
+      compared.has(date) == (used.has(date) or renamings.ends_skipped_year(date, used))
+    })
       and names.size == compared.size
       and (every i, date in compared {
         any Geography.districts(_, on) returned listed {
@@ -190,15 +227,13 @@ fn fetch_register(
       and register.replay(transfers: changes) returned _
   }
 
-  dates = Set.of(figure_dates).keys().filter(date => date != map_date).sorted() + [map_date]
-  lists = tasks.map(dates, max_tasks: service.max_calls, date => surveyor.districts(date) catch e {
-    fail Failure.not_fetched("can't get the districts of {date} from the geography service: {e}")
-  })
+  dates = dates_used(figure_dates, map_date)
+  year_ends = renamings.skipped_year_ends(figure_dates + [map_date])
+  lists = fetch_lists(surveyor, dates)
+  year_end_lists = fetch_lists(surveyor, year_ends)
 
   first = dates.find_min_by(date => date) else panic("the map has a date")
   last = dates.max() else panic("the map has a date")
-  prove every date in dates { date == map_date or figure_dates.has(date) }
-  prove every date in figure_dates { dates.has(date) }
   transfers = surveyor.transfers(dates[first], last) catch e {
     fail Failure.not_fetched("can't get the boundary changes from the geography service: {e}")
   }
@@ -217,7 +252,17 @@ fn fetch_register(
       history.confirm(date, lists[i])
     }
 
-    (history, renamings.find(dates, lists, transfers))
+    for i, date in year_ends {
+      invariant every k in 0..i {
+        any Register.check(_, checked, names) returned _ {
+          checked == year_ends[k] and identical(names, year_end_lists[k])
+        }
+      }
+
+      history.check(date, year_end_lists[i])
+    }
+
+    (history, renamings.find(dates + year_ends, lists + year_end_lists, transfers))
   } catch e {
     reason = system.unquoted_line(e.message())
     fail Failure.contradiction("the register of boundary changes doesn't add up: {reason}")

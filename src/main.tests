@@ -42,7 +42,8 @@ fn figures_page(query: Map<Text, Text>) -> Text? {
   `{"boundaries_on":"` + date + `","figures":[` + rows + "]\}"
 }
 
-fn districts_on(date: Str) -> Text {
+fn districts_on(date: Str) -> Text? {
+  if date == "2030-12-31" { return none }  // This list has been lost.
   rows = if date < "2016-01-01" {
     `{"code":"A","name":"Ash"},{"code":"B","name":"Birch"},{"code":"C","name":"Cedar"}`
   } else {
@@ -223,6 +224,16 @@ test "the years between the periods aren't fetched" {
   })
 }
 
+test "each year that the dates skip has its last day's list fetched, once" {
+  with_services(() => {
+    since = checkpoint()
+    expect run_command("{both_years} --map-date 2019-06-01").exit_code == 0
+    calls = since.outgoing_calls("GET /districts")
+    dates = ["2015-01-01", "2016-01-01", "2017-12-31", "2018-12-31", "2019-06-01"]
+    expect calls.size == 5 and dates.all(date => calls.any(call => call.contains("on={date}")))
+  })
+}
+
 test "both services have to be named" {
   variables: [Str] = ["STATISTICS_URL={peer_address("statistics")}"]
   scenarios.run(main, autostart: false, settings: variables, () => {
@@ -341,6 +352,14 @@ test "a year that isn't published is an error, and not a year of zeros" {
     expect run.stderr.starts_with(
       "oldfigures: can't get homes for 2017 from the statistics service"
     )
+  })
+}
+
+test "a list that's only needed for its names has to be fetched too" {
+  with_services(() => {
+    run = run_command("{both_years} --map-date 2031-01-01")
+    expect run.exit_code == 3 and run.stdout == ""
+    expect run.stderr.contains("can't get the districts of 2030-12-31 from the geography service")
   })
 }
 

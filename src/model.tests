@@ -425,7 +425,7 @@ fn quiet_world(eras: [(Era, Era)], asked_era: Era?) -> World {
 test "the list of districts is checked in every year from the first date to the last, and no other" {
   asked_era = Era.of(each(-1..4))  // This is none for -1.
   world = quiet_world(
-    each([(0, 3), (2, 1)], [(3, 1), (0, 0)], [(1, 2), (1, 1)], [(0, 0), (0, 0)]),
+    each([(0, 3), (2, 1)], [(3, 1), (0, 0)], [(1, 2), (1, 1)], [(0, 3), (3, 0)]),
     asked_era,
   )
   stray = Era(each(0..4))

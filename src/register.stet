@@ -460,10 +460,24 @@ pub spec fn same_boundaries(before: [District], after: [District]) -> Bool {
 }
 
 // Checks the register against the official list of a date's districts, which shows up changes that
-// were never recorded, and takes the districts' names from that list.
-pub fn Register.confirm(edit self, date: Date, names: Map<Code, Text>) {
+// were never recorded.
+pub fn Register.check(self, date: Date, names: Map<Code, Text>) {
   // The list is accepted if it has just the codes that the register has on that date, and not
   // otherwise.
+  claim succeeds == agrees_with(@districts, date, names)
+
+  ids = @codes_on(date)
+  for code, _ in names {
+    if not ids.has(code) { fail Contradiction.unexplained_district(code, date) }
+  }
+
+  for code, _ in ids {
+    if not names.has(code) { fail Contradiction.vanished_district(code, date) }
+  }
+}
+
+// Checks a date's list, and takes the districts' names from it.
+pub fn Register.confirm(edit self, date: Date, names: Map<Code, Text>) {
   claim succeeds == agrees_with(old @districts, date, names)
 
   // Those districts get their names, and nothing else changes.
@@ -478,12 +492,8 @@ pub fn Register.confirm(edit self, date: Date, names: Map<Code, Text>) {
     }
   }
 
-  ids = @codes_on(date)
-  for code, _ in names {
-    if not ids.has(code) { fail Contradiction.unexplained_district(code, date) }
-  }
-
-  for code, id in ids {
-    @districts[id].name = names.get(code) else fail Contradiction.vanished_district(code, date)
+  @check(date, names)
+  for edit district in @districts {
+    if district.exists_on(date) { district.name = names[district.code] }
   }
 }

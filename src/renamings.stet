@@ -10,6 +10,39 @@ pub fn Renaming.message(self) -> Text {
     + "with no change recorded"
 }
 
+// It's the last day of a year that has none of the dates, but has some before and after it.
+pub spec fn ends_skipped_year(day: Date, dates: [Date]) -> Bool {
+  day.month == 12
+    and day.day == 31
+    and (any date in dates { date.year < day.year })
+    and (any date in dates { date.year > day.year })
+    and every date in dates { date.year != day.year }
+}
+
+// A recorded change excuses any new name between two dates, so names are compared on these as well.
+pub fn skipped_year_ends(dates: [Date]) -> List<Date> {
+  claim every day: Date { result.has(day) == ends_skipped_year(day, dates) }
+  claim every year: time.Year {
+    if (any date in dates { date.year <= year }) and (any date in dates { date.year >= year }) {
+      (any date in dates { date.year == year }) or result.has(Date { year, month: 12, day: 31 })
+    }
+  }
+
+  years = dates.map(date => date.year)
+  first = years.min() else return []
+  last = years.max() else return []
+  var ends = List<Date>()
+  for year in first..last {
+    invariant every day: Date {
+      ends.has(day) == (day.year < year and ends_skipped_year(day, dates))
+    }
+
+    if not years.has(year) { ends.push(Date { year, month: 12, day: 31 }) }
+  }
+
+  ends
+}
+
 // A change leaves the code after the earlier date, and through the later one.
 pub spec fn has_change(code: Code, earlier: Date, later: Date, transfers: [Transfer]) -> Bool {
   any transfer in transfers { transfer.from == code and earlier < transfer.date <= later }
