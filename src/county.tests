@@ -332,6 +332,28 @@ test "each piece of a split allows for all of a withheld figure, but the country
   ]
 }
 
+test "small shares that all round down don't make a rise" {
+  var county = County {
+    earlier: [],
+    later: [place_with("N", 4, 1000)],
+    later_from: "2020",
+    years: "--from 2015 --to 2024",
+  }
+
+  for code in List.filled_by(10, i => "D{i}") {
+    county.earlier.push(place_with(code, 40, 10_000))
+    county.later.push(place_with(code, 40, 9900))
+    county.changes.append(["2020-01-01 {code} {code} 0.99", "2020-01-01 {code} N 0.01"])
+  }
+
+  expect county.compared("--estimate --total --only D0,N", length: 5) == [
+    "D0  200,49500,4.04,200,49500,4.04,0.00,0.00,0.00,0.04,unknown,estimated",
+    "N  0,5000,0.00,20,5000,4.00,4.00,,0.00,4.00,unknown,estimated",
+    "chosen districts  200,54500,3.67,220,54500,4.04,0.37,10.00,0.04,0.37,up,estimated",
+    "all districts  2000,500000,4.00,2020,500000,4.04,0.04,1.00,0.04,0.04,up,exact",
+  ]
+}
+
 test "a comparison gets the same warnings" {
   expect swapped([]).run("--compare 1").stderr == swapped([]).run().stderr
 }
