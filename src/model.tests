@@ -524,13 +524,74 @@ fn Row.least(self) -> Int {
   parts.cut('.').0.to_int() else panic("that's a count")
 }
 
-// An edition withholds only one figure.
-fn Row.most(self, limit: Int?) -> Int? {
-  if (@footnote else "").contains("The homes figure was not published") { return none }
-  @count else (@least() + (try limit))
+// The most that these rows' gaps could add. An edition withholds only one figure, however many of
+// the rows need it.
+fn room_in_gaps(rows: [Row], limit: Int?) -> Int? {
+  if rows.any(row => (row.footnote else "").contains("The homes figure was not published")) {
+    return none
+  }
+
+  years_with_gaps = Set.of(rows.filter(row => row.count is none).map(row => row.year))
+  if years_with_gaps.is_empty() { 0 } else { (try limit) * years_with_gaps.size }
 }
 
-test "a comparison follows from the yearly table" (
+// Shares are worked out to 27 places here, which is nine more than the program has.
+const one_home: i128 = 1_000_000_000_000_000_000_000_000_000
+
+// How much of a district the published weights send to a row's area, out of `one_home`.
+fn World.unrounded_share(self, era: Int, from: Str, row: Row) -> i128 {
+  if era >= @map_era() {
+    return if @land_of(row).any(plot => plot.code(era) == from) { one_home } else { 0 }
+  }
+
+  var sent: i128 = 0, total: i128 = 0
+  for to in @codes(era + 1) {
+    billionths = (@weight(era, from, to) * 1e9).round().to_int() else panic("that's a weight")
+    if billionths > 0 { sent += @unrounded_share(era + 1, to, row) * billionths }
+    total += billionths
+  }
+
+  sent / total
+}
+
+// These rows' unrounded shares of the published homes, added up and rounded once.
+fn World.second_count(self, rows: [Row]) -> Int {
+  var sum: i128 = 0
+  for row in rows {
+    era = @edition(:homes, row.year).era
+    for code in @codes(era) {
+      land = @district(era, code)
+      if @has_gap(land, :homes, row.year) { continue }
+      sum += @unrounded_share(era, code, row) * amount(land, :homes, row.year)
+    }
+  }
+
+  // A half goes up, and so does a sum that's within a trillionth of one.
+  Int((sum + one_home / 2 + one_home / 1_000_000_000_000) / one_home)
+}
+
+// The least and the most that a period's rate could be by either count, with its gaps on top.
+fn World.rate_range(self, rows: [Row], base: Int?, limit: Int?) -> (F64?, F64?) {
+  first = rows.sum(row => row.least())
+  second = @second_count(rows)
+  most = room_in_gaps(rows, limit).map(room => max(first, second) + room)
+  (per_thousand(min(first, second), base), per_thousand(most, base))
+}
+
+// `before` and `after` are the yearly rows that the row covers.
+fn World.expect_range(self, row: ComparedRow, before: [Row], after: [Row], limit: Int?) {
+  (least_before, most_before) = @rate_range(before, row.base_before, limit)
+  (least_after, most_after) = @rate_range(after, row.base_after, limit)
+  low = less(least_after, most_before)
+  high = less(most_after, least_before)
+  expect_rounded(row.change_low, low)
+  expect_rounded(row.change_high, high)
+  expect (row.direction == "up") == (low is some(least) and least > 0.0)
+  expect (row.direction == "down") == (high is some(most) and most < 0.0)
+  expect (row.direction == "same") == (low == 0.0 and high == 0.0)
+}
+
+test "a comparison follows from the yearly table and the weights" (
   any_world: World,
   years: [Year; 5],
   count: YearCount,
@@ -575,19 +636,7 @@ test "a comparison follows from the yearly table" (
       expect row.percent is none
     }
 
-    low = less(
-      per_thousand(after.sum(year => year.least()), row.base_after),
-      per_thousand(sum_unless_blank(before.map(year => year.most(limit))), row.base_before),
-    )
-    high = less(
-      per_thousand(sum_unless_blank(after.map(year => year.most(limit))), row.base_after),
-      per_thousand(before.sum(year => year.least()), row.base_before),
-    )
-    expect_rounded(row.change_low, low)
-    expect_rounded(row.change_high, high)
-    expect (row.direction == "up") == (low is some(least) and least > 0.0)
-    expect (row.direction == "down") == (high is some(most) and most < 0.0)
-    expect (row.direction == "same") == (low == 0.0 and high == 0.0)
+    used.expect_range(row, before, after, limit)
 
     statuses = (before + after).map(year => year.status)
     expect ["incomplete", "estimated", "exact"].first_where(status => statuses.has(status))
@@ -696,17 +745,7 @@ test "the chosen districts add up their areas, and allow for a withheld figure o
   expect chosen.base_before == sum_unless_blank(before.map(row => row.base))
   expect chosen.count_after == sum_unless_blank(after.map(row => row.count))
   expect chosen.base_after == sum_unless_blank(after.map(row => row.base))
-
-  low = less(
-    per_thousand(after.sum(row => row.least()), chosen.base_after),
-    per_thousand(most_together(before, 7), chosen.base_before),
-  )
-  high = less(
-    per_thousand(most_together(after, 7), chosen.base_after),
-    per_thousand(before.sum(row => row.least()), chosen.base_before),
-  )
-  expect_rounded(chosen.change_low, low)
-  expect_rounded(chosen.change_high, high)
+  world.expect_range(chosen, before, after, 7)
 
   expect (chosen.status == "incomplete") == (before + after).any(row => row.status == "incomplete")
   if (before + after).all(row => row.status == "exact") { expect chosen.status == "exact" }
@@ -714,13 +753,6 @@ test "the chosen districts add up their areas, and allow for a withheld figure o
     expect chosen.count_before == before.sum(row => amount(world.land_of(row), :homes, row.year))
     expect chosen.count_after == after.sum(row => amount(world.land_of(row), :homes, row.year))
   }
-}
-
-// An edition withholds only one figure, however many of these rows need it.
-fn most_together(rows: [Row], limit: Int) -> Int? {
-  if rows.any(row => row.most(limit) is none) { return none }
-  years_with_gaps = Set.of(rows.filter(row => row.count is none).map(row => row.year))
-  rows.sum(row => row.least()) + limit * years_with_gaps.size
 }
 
 test "if every district is chosen, their row only begins differently from the country's" (
