@@ -20,7 +20,8 @@
 9. A code that changes its name between the dates used, with no change recorded, never passes in
    silence. Names are checked in every calendar year, from the earliest date used to the latest.
 10. Had the unpublished counts been published, within my limit, `change` would lie from `change_low`
-    to `change_high`, and any direction but `unknown` would be the same.
+    to `change_high`, and any direction but `unknown` would be the same. Such a direction is also
+    true of the periods' second counts, whose shares are added up before they're rounded.
 11. A period's counts add up exactly to its years', and every rate and change comes from counts,
     never from rounded rates.
 12. A withheld figure never becomes a number in a count, a rate, `change` or `percent`, even with
@@ -62,6 +63,8 @@
 ### With `--compare`
 - `change`, `percent`, `change_low` and `change_high` are rounded once, to two places, and a half
   goes away from zero. A negative has no `'` and no quotes, and there's no `-0.00`.
+- Shares have 18 places, so three sixths can fall just short of a half. A second count's sum that's
+  within a trillionth of a half is taken to be one, and goes up.
 - `percent` is blank for a rate before that's exactly 0, and not for one that only rounds to 0.00.
 - Each area that needs a withheld count allows for all of `--withheld-max`, whatever its share, and
   does so for each such count in each year.

@@ -7,6 +7,7 @@ part proofs/totals
 // `known` adds up the published parts, so it's only the area's count if there are no `gaps`.
 pub type Total {
   pub readonly known: i128 = 0,
+  pub readonly rounded_off: i128 = 0,  // the unrounded shares less `known`, out of `all_parts`
   pub readonly has_published_part: Bool = false,
   pub readonly gaps: List<Source> = [],          // the withheld and missing figures that it needs
   pub readonly estimated_from: List<Size> = [],  // the districts whose counts it has a share of
@@ -16,6 +17,34 @@ pub fn Total.count(self) -> i128? {
   claim if @gaps.is_empty() { result == @known } else { result is none }
 
   if @gaps.is_empty() { @known } else { none }
+}
+
+// The sum of the total's unrounded shares of the published figures, times `all_parts`.
+pub spec fn unrounded(total: Total) -> Int { total.known * all_parts + total.rounded_off }
+
+// A share has only 18 places, so three sixths can fall just short of a half. So a sum is rounded up
+// from a trillionth below one.
+const nearly_half = all_parts / 2 - 1_000_000
+
+pub spec fn second_count_of(total: Total) -> Int {
+  (unrounded(total) + all_parts - nearly_half).floor_div(all_parts)
+}
+
+// Returns what `known` would be if the shares were added up first, and then rounded once.
+pub fn Total.second_count(self) -> i128 {
+  claim result == second_count_of(self)
+
+  // It's the nearest whole number, and a half goes up.
+  claim -500_000_000_001_000_000 <= unrounded(self) - result * all_parts < 499_999_999_999_000_000
+
+  @known + (@rounded_off + all_parts - nearly_half).floor_div(all_parts)
+}
+
+// Adds `piece`, which is what so many parts of a published count were rounded to.
+fn Total.add_piece(edit self, piece: Int, count: Count, parts: Int) {
+  @known += piece
+  @rounded_off += i128(count) * parts - i128(piece) * all_parts
+  @has_published_part = true
 }
 
 // Every area with some of the source's land has a gap if the figure is unpublished, and is marked
@@ -69,6 +98,7 @@ pub spec fn is_total_of(total: Total, layout: Layout, sources: [Source], area: I
   rounding = estimates.size * (all_parts - 1)
   total.known >= 0
     and -rounding <= total.known * all_parts - exact <= rounding
+    and unrounded(total) == exact
     and total.estimated_from == estimates.map(source => source.district)
     and total.gaps == sources.filter(source => leaves_gap(source, shares_of(layout, source), area))
     and total.has_published_part
@@ -96,8 +126,7 @@ fn add_source(edit totals: List<Total>, source: Source, shares: [Share]) {
 
     prove parts_in(shares, shares[i].area) == shares[i].parts
     edit total = totals[shares[i].area]
-    total.known += piece
-    total.has_published_part = true
+    total.add_piece(piece, count, shares[i].parts)
     if shares.size > 1 { total.estimated_from.push(source.district) }
   }
 }
@@ -152,6 +181,7 @@ pub fn whole_country(sources: [Source]) -> Total {
 
 pub spec fn is_country_total(total: Total, sources: [Source]) -> Bool {
   total.known == sources.sum(source => published_amount(source.figure))
+    and total.rounded_off == 0
     and total.gaps == sources.filter(source => source.figure is not :published(_))
     and total.estimated_from.is_empty()
 }
@@ -191,6 +221,7 @@ pub spec fn is_chosen_total(
     sources.filter(source => rounded_pieces(source, shares_of(layout, source), is_chosen) > 0)
   total.known >= 0
     and -rounding <= total.known * all_parts - exact <= rounding
+    and unrounded(total) == exact
     and total.estimated_from == estimates.map(source => source.district)
     and total.gaps
       == sources.filter(source => is_chosen_gap(source, shares_of(layout, source), is_chosen))
@@ -219,8 +250,8 @@ pub fn chosen_together(layout: Layout, sources: [Source], is_chosen: [Bool]) -> 
       continue
     }
 
-    total.known += chosen_part(count, shares, is_chosen)
-    total.has_published_part = true
+    parts = shares.filter(share => is_chosen[share.area]).sum(share => share.parts)
+    total.add_piece(chosen_part(count, shares, is_chosen), count, parts)
     if not shares.all(share => is_chosen[share.area]) { total.estimated_from.push(source.district) }
   }
 
@@ -249,6 +280,7 @@ fn chosen_part(count: Count, shares: [Share], is_chosen: [Bool]) -> Int {
 pub fn pool(years: [Total]) -> Total {
   // **A period adds up to its years,** and has every one of their gaps and estimates.
   claim result.known == years.sum(year => year.known)
+  claim unrounded(result) == years.sum(year => unrounded(year))
   claim result.gaps == years.flat_map(year => year.gaps)
   claim result.gaps.is_empty() == every year in years { year.gaps.is_empty() }
   claim result.estimated_from.is_empty() == has_no_estimates(years)
@@ -256,6 +288,7 @@ pub fn pool(years: [Total]) -> Total {
   var period = Total {}
   for year in years {
     period.known += year.known
+    period.rounded_off += year.rounded_off
     period.has_published_part = period.has_published_part or year.has_published_part
     period.gaps.extend(year.gaps)
     period.estimated_from.extend(year.estimated_from)

@@ -96,6 +96,36 @@ test "a period adds up its years, and keeps their estimates" {
   expect period.count() == 13 and period.estimated_from == [0]
 }
 
+test "a period's second count is rounded once, and a half goes up" {
+  (weights, years, counts) = each(
+    (("0.9", "0.1"), 4, (0, 0)),
+    (("0.9", "0.1"), 5, (0, 1)),
+    (("0.4", "0.6"), 10, (10, 6)),
+    (("0.500000001", "0.499999999"), 1, (0, 0)),
+  )
+  year = estimates_of(:published(1), :published(0), weights.0, weights.1)[1]
+  period = pool(List.filled(years, year))
+  expect (Int(period.known), Int(period.second_count())) == counts
+}
+
+test "three sixths are a half, though a share can't hold a sixth exactly" {
+  lines = List.filled_by(6, i => "2016 A P{i} 0.167")
+  layout = areas.lay_out(history("A", lines.map(line => line[..])), new_year(2016), :estimate)
+  sixths = add_up(layout, [Source { district: 0, figure: :published(3) }])
+  expect sixths.map(total => total.second_count()) == [1, 1, 1, 1, 1, 1]
+}
+
+test "the largest counts' unrounded shares don't overflow" {
+  most = Figure.published(Int.max_value())
+  period = pool(List.filled(10_000, estimates_of(most, most, "0.5", "0.5")[1]))
+  expect period.second_count() == i128(Int.max_value()) * 15_000
+}
+
+test "the chosen districts' second count adds up their unrounded shares" {
+  total = chosen_of(:published(10), :withheld, "B Q R")
+  expect total.known == 6 and total.second_count() == 7
+}
+
 test "a period has no count if any of its years has none" {
   var years = List.filled(3, Total { known: 5 })
   years[each(0..3)] = totals_of(:published(3), each(:withheld, :missing), :published(5))[1]

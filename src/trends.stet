@@ -1,7 +1,8 @@
 // Works out how a rate changed between two periods. Nothing is rounded until the end, and since a
 // count times a base may not fit in 128 bits, the arithmetic is on integers of any size.
 import big { Integer }
-import ./totals { Scale, Total }
+import ./areas { all_parts }
+import ./totals { Scale, Total, second_count_of, unrounded }
 
 part proofs/trends
 
@@ -81,19 +82,35 @@ spec fn is_limited(count: Total, withheld_max: WithheldMax?) -> Bool {
   every gap in count.gaps { gap.figure is :withheld and withheld_max is not none }
 }
 
-spec fn limit_of(count: Total, withheld_max: WithheldMax?) -> Int {
-  count.known + count.gaps.size * (if withheld_max is some(each_gap) { each_gap } else { 0 })
+spec fn room_in_gaps(count: Total, withheld_max: WithheldMax?) -> Int {
+  count.gaps.size * (if withheld_max is some(each_gap) { each_gap } else { 0 })
 }
 
-// Returns what's certain about the change, whatever the unpublished counts are.
+spec fn floor_of(count: Total) -> Int { min(count.known, second_count_of(count)) }
+
+spec fn limit_of(count: Total, withheld_max: WithheldMax?) -> Int {
+  max(count.known, second_count_of(count)) + room_in_gaps(count, withheld_max)
+}
+
+spec fn least_rise(before: Period, after: Period, withheld_max: WithheldMax?) -> Int {
+  exact_rise(before, after, limit_of(before.count, withheld_max), floor_of(after.count))
+}
+
+spec fn most_rise(before: Period, after: Period, withheld_max: WithheldMax?) -> Int {
+  exact_rise(before, after, floor_of(before.count), limit_of(after.count, withheld_max))
+}
+
+// Returns what's certain about the change, whatever the unpublished counts are, and whether a
+// period's shares are rounded before they're added up or after.
 pub fn bounds(before: Period, after: Period, scale: Scale, withheld_max: WithheldMax?) -> Bounds {
   spec has_low = has_base(before) and has_base(after) and is_limited(before.count, withheld_max)
   spec has_high = has_base(before) and has_base(after) and is_limited(after.count, withheld_max)
-  spec least = exact_rise(before, after, limit_of(before.count, withheld_max), after.count.known)
-  spec most = exact_rise(before, after, before.count.known, limit_of(after.count, withheld_max))
+  spec least = least_rise(before, after, withheld_max)
+  spec most = most_rise(before, after, withheld_max)
 
-  // **No wider than they have to be.** Each is the change if one period's unpublished counts are at
-  // their limit, and the other's are 0.
+  // **No wider than they have to be.** Each is the change if one period has the larger of its two
+  // counts, with its unpublished ones at their limit, and the other has the smaller, with them
+  // at 0.
   claim (result.low is not none) == has_low and (result.high is not none) == has_high
   claim if result.low is some(low) { is_change(low, least, before, after, scale) }
   claim if result.high is some(high) { is_change(high, most, before, after, scale) }
@@ -103,8 +120,8 @@ pub fn bounds(before: Period, after: Period, scale: Scale, withheld_max: Withhel
   claim (result.direction is :down) == (has_high and most < 0)
   claim (result.direction is :same) == (has_low and has_high and least == 0 and most == 0)
 
-  lowest = rise_with(before, after, largest(before.count, withheld_max), after.count.known)
-  highest = rise_with(before, after, before.count.known, largest(after.count, withheld_max))
+  lowest = rise_with(before, after, largest(before.count, withheld_max), smallest(after.count))
+  highest = rise_with(before, after, smallest(before.count), largest(after.count, withheld_max))
   Bounds {
     low: lowest.map(rise => change_from(rise, before, after, scale)),
     high: highest.map(rise => change_from(rise, before, after, scale)),
@@ -112,14 +129,21 @@ pub fn bounds(before: Period, after: Period, scale: Scale, withheld_max: Withhel
   }
 }
 
+fn smallest(count: Total) -> i128 {
+  claim result == floor_of(count)
+
+  min(count.known, count.second_count())
+}
+
 // Returns the most that a count could be, or none if there's no limit.
 fn largest(count: Total, withheld_max: WithheldMax?) -> i128? {
   claim (result is not none) == is_limited(count, withheld_max)
   claim if result is some(most) { most == limit_of(count, withheld_max) }
 
-  if count.gaps.is_empty() { return count.known }
+  published = max(count.known, count.second_count())
+  if count.gaps.is_empty() { return published }
   if count.gaps.any(gap => gap.figure is not :withheld) { return none }
-  count.known + i128(count.gaps.size) * (try withheld_max)
+  published + i128(count.gaps.size) * (try withheld_max)
 }
 
 table direction_of(low_sign: Int?, high_sign: Int?) -> Direction {
@@ -129,20 +153,27 @@ table direction_of(low_sign: Int?, high_sign: Int?) -> Direction {
   _       | _        => :unknown
 }
 
+// A row's share of a count that was unpublished: as a whole number, and out of `all_parts`.
+pub spec data Fill { rounded: Int, unrounded: Int }
+
 // `published` is what the period would have been, had its unpublished counts been given as `fills`.
 pub spec fn could_be(
   period: Period,
   published: Period,
-  fills: [Int],
+  fills: [Fill],
   withheld_max: WithheldMax?,
 ) -> Bool {
   published.base == period.base
     and published.count.gaps.is_empty()
-    and published.count.known == period.count.known + fills.sum()
+    and published.count.known == period.count.known + fills.sum(fill => fill.rounded)
+    and unrounded(published.count) == unrounded(period.count) + fills.sum(fill => fill.unrounded)
     and fills.size == period.count.gaps.size
     and every i, gap in period.count.gaps {
-      fills[i] >= 0
-        and if gap.figure is :withheld and withheld_max is some(limit) { fills[i] <= limit }
+      fills[i].rounded >= 0
+        and fills[i].unrounded >= 0
+        and if gap.figure is :withheld and withheld_max is some(limit) {
+          fills[i].rounded <= limit and fills[i].unrounded <= limit * all_parts
+        }
     }
 }
 
@@ -152,8 +183,8 @@ pub proof fn bounds_survive_publication(
   after: Period,
   true_before: Period,
   true_after: Period,
-  fills_before: [Int],
-  fills_after: [Int],
+  fills_before: [Fill],
+  fills_after: [Fill],
   scale: Scale,
   withheld_max: WithheldMax?,
 ) {
@@ -177,27 +208,90 @@ pub proof fn bounds_survive_publication(
   spec bases = before.base.known * after.base.known
   stays_within_limit(before, true_before, fills_before, withheld_max)
   stays_within_limit(after, true_after, fills_after, withheld_max)
+  if has_base(before) and has_base(after) {
+    spec counts = (true_before.count.known, true_after.count.known)
+    spec lowest = (limit_of(true_before.count, withheld_max), floor_of(true_after.count))
+    spec highest = (floor_of(true_before.count), limit_of(true_after.count, withheld_max))
+    rise_grows(before, after, lowest, counts)
+    rise_grows(before, after, counts, highest)
+    if is_limited(before.count, withheld_max) {
+      rise_grows(
+        before,
+        after,
+        (limit_of(before.count, withheld_max), floor_of(after.count)),
+        lowest,
+      )
+    }
+
+    if is_limited(after.count, withheld_max) {
+      rise_grows(
+        before,
+        after,
+        highest,
+        (floor_of(before.count), limit_of(after.count, withheld_max)),
+      )
+    }
+  }
+
   if change(true_before, true_after, scale) is some(actual) {
     if stated.low is some(low) {
-      spec least =
-        exact_rise(before, after, limit_of(before.count, withheld_max), after.count.known)
-      rounding_keeps_order(low, actual, least, rise, scale, bases)
+      rounding_keeps_order(low, actual, least_rise(before, after, withheld_max), rise, scale, bases)
     }
 
     if stated.high is some(high) {
-      spec most = exact_rise(before, after, before.count.known, limit_of(after.count, withheld_max))
+      spec most = most_rise(before, after, withheld_max)
       rounding_keeps_order(actual, high, rise, most, scale, bases)
     }
   }
 }
 
-// Where there's a change, both bounds equal it.
+// **Rounding never makes a rise or a fall.** The range and the direction are true of either count
+// in each period.
+pub proof fn bounds_allow_for_either_count(
+  before: Period,
+  after: Period,
+  count_before: Int,
+  count_after: Int,
+  actual: Integer,
+  scale: Scale,
+  withheld_max: WithheldMax?,
+) {
+  require count_before == before.count.known or count_before == second_count_of(before.count)
+  require count_after == after.count.known or count_after == second_count_of(after.count)
+
+  spec stated = bounds(before, after, scale, withheld_max)
+  spec rise = exact_rise(before, after, count_before, count_after)
+
+  claim if stated.direction is :up { rise > 0 }
+  claim if stated.direction is :down { rise < 0 }
+  claim if stated.direction is :same { rise == 0 }
+  claim if is_change(actual, rise, before, after, scale) {
+    (if stated.low is some(low) { low.value() <= actual.value() })
+      and if stated.high is some(high) { actual.value() <= high.value() }
+  }
+
+  spec bases = before.base.known * after.base.known
+  if is_change(actual, rise, before, after, scale) {
+    if stated.low is some(low) {
+      rounding_keeps_order(low, actual, least_rise(before, after, withheld_max), rise, scale, bases)
+    }
+
+    if stated.high is some(high) {
+      spec most = most_rise(before, after, withheld_max)
+      rounding_keeps_order(actual, high, rise, most, scale, bases)
+    }
+  }
+}
+
+// Where there's a change, and each period's two counts agree, both bounds equal it.
 pub proof fn known_change_is_its_own_bounds(
   before: Period,
   after: Period,
   scale: Scale,
   withheld_max: WithheldMax?,
 ) {
+  require second_count_of(before.count) == before.count.known
+  require second_count_of(after.count) == after.count.known
   claim if change(before, after, scale) is some(actual) {
     stated = bounds(before, after, scale, withheld_max)
     stated.low is some(low)

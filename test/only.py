@@ -47,7 +47,7 @@ for flag in ["", "--by-district"]:
 rows = table("--to 2024 --compare 3 --estimate --withheld-max 40 --total --only D5,D1")
 assert numbers(rows) == [
     ("D1", "618,133424,4.63,763,143800,5.31,0.67,14.55,0.67,0.67,up,estimated"),
-    ("D5", "380,81776,4.65,,87650,,,,-1.69,-1.24,down,incomplete"),
+    ("D5", "380,81776,4.65,,87650,,,,-1.69,-1.22,down,incomplete"),
     ("chosen districts", "998,215200,4.64,,231450,,,,-0.22,-0.05,down,incomplete"),
     ("all districts", ",388370,,,415450,,,,-0.06,0.14,unknown,incomplete"),
 ]

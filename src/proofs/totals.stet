@@ -9,6 +9,7 @@ spec fn has_added(before: Total, after: Total, source: Source, shares: [Share], 
     and -rounding
       <= (after.known - before.known) * all_parts - exact_part(source, shares, area)
       <= rounding
+    and unrounded(after) == unrounded(before) + exact_part(source, shares, area)
     and after.estimated_from
       == (if is_estimate {
         before.estimated_from + [source.district]

@@ -1,17 +1,43 @@
-// The two facts behind `bounds_survive_publication`.
+// The facts behind `bounds_survive_publication`.
 part of trends
 
 proof fn stays_within_limit(
   period: Period,
   published: Period,
-  fills: [Int],
+  fills: [Fill],
   withheld_max: WithheldMax?,
 ) {
   require could_be(period, published, fills, withheld_max)
   claim published.count.known >= period.count.known
+  claim floor_of(published.count) >= floor_of(period.count)
   claim if is_limited(period.count, withheld_max) {
-    published.count.known <= limit_of(period.count, withheld_max)
+    limit_of(published.count, withheld_max) <= limit_of(period.count, withheld_max)
   }
+
+  if is_limited(period.count, withheld_max) {
+    spec room = room_in_gaps(period.count, withheld_max)
+    fills_add_up(fills, if withheld_max is some(limit) { limit } else { 0 })
+    prove second_count_of(published.count) <= second_count_of(period.count) + room
+  }
+}
+
+proof fn fills_add_up(fills: [Fill], limit: Int) {
+  require every fill in fills {
+    fill.rounded <= limit and fill.unrounded <= limit * all_parts
+  }
+
+  claim fills.sum(fill => fill.rounded) <= fills.size * limit
+  claim fills.sum(fill => fill.unrounded) <= fills.size * limit * all_parts
+
+  decreases fills.size
+
+  if fills.size > 0 { fills_add_up(fills[..fills.size - 1], limit) }
+}
+
+// A smaller count before, or a larger one after, can only make the rise larger.
+proof fn rise_grows(before: Period, after: Period, from: (Int, Int), to: (Int, Int)) {
+  require has_base(before) and has_base(after) and to.0 <= from.0 and to.1 >= from.1
+  claim exact_rise(before, after, from.0, from.1) <= exact_rise(before, after, to.0, to.1)
 }
 
 proof fn rounding_keeps_order(
