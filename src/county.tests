@@ -405,6 +405,38 @@ test "part of a group brings in the rest, and the footnote names those districts
   expect row[15] == "Also includes {added}, to cover the same land every year."
 }
 
+// Ash and Birch each split in two, with no weights.
+const two_groups = County {
+  earlier: [
+    Place { code: "A", name: "Ash", homes: 30, people: 20_000 },
+    Place { code: "B", name: "Birch", homes: 50, people: 20_000 },
+    Place { code: "C", name: "Cedar", homes: 20, people: 10_000 },
+  ],
+  later: [
+    Place { code: "A1", name: "Ash North", homes: 25, people: 10_000 },
+    Place { code: "A2", name: "Ash South", homes: 15, people: 10_000 },
+    Place { code: "B1", name: "Birch North", homes: 30, people: 10_000 },
+    Place { code: "B2", name: "Birch South", homes: 30, people: 10_000 },
+    Place { code: "C", name: "Cedar", homes: 14, people: 10_000 },
+  ],
+  later_from: "2020",
+  changes: ["2020-01-01 A A1", "2020-01-01 A A2", "2020-01-01 B B1", "2020-01-01 B B2"],
+  years: "--from 2019 --to 2020",
+}
+
+test "a second --only adds to the first" {
+  expect two_groups.compared("--total --only A1 --only C") == [
+    "group A1  30,20000,1.50,40,20000,2.00,0.50,33.33,0.50,0.50,up,exact",
+    "C  20,10000,2.00,14,10000,1.40,-0.60,-30.00,-0.60,-0.60,down,exact",
+    "chosen districts  50,30000,1.67,54,30000,1.80,0.13,8.00,0.13,0.13,up,exact",
+    "all districts  100,50000,2.00,114,50000,2.28,0.28,14.00,0.28,0.28,up,exact",
+  ]
+
+  stderr = "oldfigures: --only: no district has the code Z on 2020-12-31\n"
+  expect two_groups.run("--compare 1 --total --only Z --only C,Y")
+    == CommandResult { exit_code: 2, stderr }
+}
+
 test "a code is matched as it's published, and one with a comma can't be chosen" {
   places: List<Place> = [place_with("-Å", 1, 10), place_with("A,B", 2, 10)]
   county = County { earlier: places, later: places }
