@@ -290,6 +290,35 @@ test "the list is read before the addresses, and may repeat a code" {
   })
 }
 
+// Three codes of the map, two that aren't on it, and two things that aren't codes.
+const typed_codes: List<Text> = ["A", "M", "W", "B", "Z", "", "A M"]
+
+type Typed = Int where 0 <= it <= 6
+type TypedList = List<Typed> where 1 <= it.size <= 2
+type TypedLists = List<TypedList> where 1 <= it.size <= 3
+
+test "several lists mean what they would if joined by commas, errors included" (drawn: TypedLists) {
+  lists = drawn.map(list => list.map(typed => typed_codes[typed]).join(","))
+  command = "{both_years} --estimate --compare 1 --total"
+  with_services(() => {
+    expect run_command("{command} {lists.map(list => "--only '{list}'").join(" ")}")
+      == run_command("{command} --only '{lists.join(",")}'")
+  })
+}
+
+test "each of several lists is checked, but of any other option the last is used" {
+  (arguments, complaint) = each(
+    ("--only D1,,D2 --only D3", "separated by commas"),
+    ("--only '' --only D3", "separated by commas"),
+    ("--only D3 --only 'D1, D2' --only D4", "separated by commas"),
+    ("--only D1 --only D2,D1 --scale=0 --scale=100", "STATISTICS_URL"),
+  )
+  scenarios.run(main, autostart: false, () => {
+    run = run_command("homes --from 2015 --to 2024 {arguments}")
+    expect run.exit_code == 2 and run.stdout == "" and run.stderr.contains(complaint)
+  })
+}
+
 test "the first code that isn't on the map is named, and there's no table" {
   with_services(() => {
     for (arguments, complaint) in [
