@@ -85,4 +85,3 @@
 - A tab, a line break or any other character below a space counts as a space in the list.
 - The first unknown code is the first in the list as it was typed. Codes are looked up once the
   register has passed its checks, so a failed service or a broken register is reported first.
-- If `--only` is given twice, the last list is used, as with any other option.

@@ -32,7 +32,7 @@ data Options {
   map_date: Date?,             // the date of your map's boundaries (default: the figures' latest)
   estimate: Bool,              // share out split districts by published weights, and don't group
   by_district: Bool,           // give each district of the map a row, with its area's figures
-  only: CodeList?,             // keep only the rows for these districts of the map, as in D2,D3
+  only: List<CodeList>,        // keep only the rows for these districts of the map, as in D2,D3
   compare: PeriodLength?,      // compare the first N years with the last N
   withheld_max: WithheldMax?,  // with --compare: no withheld count is above M
   total: Bool,                 // with --compare: add rows for --only's districts and the country
@@ -62,7 +62,8 @@ Options is cli.Cli {
 }
 
 fn Options.chosen_codes(self) -> Set<Text>? {
-  Set.of((try @only).split(',').map(code => Text(code)))
+  if @only.is_empty() { return none }
+  Set.of(@only.join(",").split(',').map(code => Text(code)))
 }
 
 // `cli` only says "is out of range" of a number that's too long for an Int, so this gives the rule.
@@ -370,7 +371,7 @@ fn run(options: Options) {
   // The codes are those that were asked for, and each is on the map.
   claim before make_table(history, _, style, _) {
     identical(style.only, options.chosen_codes())
-      and (style.only is none) == (options.only is none)
+      and (style.only is none) == options.only.is_empty()
       and if style.only is some(codes) { check_chosen(history, codes, style.map_date) returned _ }
   }
 
