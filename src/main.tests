@@ -374,6 +374,21 @@ test "a service that's down, stalled or sending rubbish gives no table" {
   })
 }
 
+test "a redirect isn't followed, and its message says which address to check" {
+  with_services(() => {
+    (peer, status, setting) =
+      each(("statistics", 301, "STATISTICS_URL"), ("geography", 308, "GEOGRAPHY_URL"))
+    headers: List<(Text, Text)> = [("location", "/moved")]
+    set_peer_behavior(peer, Behavior { response: :status(status), headers })
+    since = checkpoint()
+    expect refusal(3).ends_with(
+      "from the {peer} service: it answered {status}, a redirect, which isn't followed. "
+        + "Check {setting}"
+    )
+    expect since.outgoing_calls("GET /moved").is_empty()
+  })
+}
+
 test "a year that isn't published is an error, and not a year of zeros" {
   with_services(() => {
     run = run_command("homes --from 2015 --to 2017")
