@@ -25,9 +25,11 @@ fn serving(pages: [List<Int>]) -> web.FakeHttp {
 // Makes the call, and says how many rows it got.
 fn Call.row_count(self) -> Int {
   match self {
-    :figures => statistics.at("https://stats.example").release("homes", 2015).figures.size
-    :districts => geography.at("https://geo.example").districts(new_year(2015)).size
-    :changes => geography.at("https://geo.example").transfers(new_year(2015), new_year(2017)).size
+    :figures =>
+      statistics.at("https://stats.example/?key=secret").release("homes", 2015).figures.size
+    :districts => geography.at("https://geo.example/?key=secret").districts(new_year(2015)).size
+    :changes =>
+      geography.at("https://geo.example/?key=secret").transfers(new_year(2015), new_year(2017)).size
   }
 }
 
@@ -47,4 +49,36 @@ test "a list that keeps growing is read to its end, even past empty pages" {
   (row_count, gap) = each((1000, 0), (3, 100))
   pages = List.filled_by(row_count, n => n).flat_map(n => [[n]] + List.filled(gap, List<Int>()))
   with Http = serving(pages) { expect each(Call.all).row_count() == row_count }
+}
+
+// ## Statuses
+
+// The message for a call whose first page is followed by this answer, or that gets it at once.
+fn Call.complaint(self, answer: web.SendResult, is_first: Bool) -> Text {
+  var replies = List.filled(3, answer)
+  if not is_first { replies.insert(0, serving([[1], [2]]).replies[0]) }
+  with Http = web.FakeHttp { replies } {
+    _ = @row_count() catch e { return "{e}" }
+  }
+
+  panic("the call should have failed")
+}
+
+test "no status is blamed on a setting that the user doesn't have" {
+  (call, is_first) = (each(Call.all), each(true, false))
+  setting = if call is :figures { "STATISTICS_URL" } else { "GEOGRAPHY_URL" }
+  for status in List.filled_by(300, i => u16(300 + i)) {
+    for answer in [
+      web.reply(status, "secret", [("location", "https://me:secret@new.example/?key=secret")]),
+      :truncated(status, :ended_early),
+      :too_large(status, :body),
+    ] {
+      message = call.complaint(answer, is_first)
+      if status is 301 | 302 | 303 | 307 | 308 {
+        expect message == "it answered {status}, a redirect, which isn't followed. Check {setting}"
+      } else {
+        expect not ["Request.", "_URL", "secret"].any(word => message.contains(word))
+      }
+    }
+  }
 }
