@@ -1,13 +1,12 @@
 // The geography service, which lists the districts of any date and the changes between two dates.
 import json { Json }
 import time { Date }
-import web
 import ./register { Code, Fraction, Transfer, Weight }
 import ./service { BadReply }
 
-pub type Geography { api: web.Client }
+pub type Geography { api: service.Client }
 
-pub fn at(url: Url) -> Geography { Geography { api: service.client(url) } }
+pub fn at(url: Url) -> Geography { Geography { api: service.client(url, "GEOGRAPHY_URL") } }
 
 data DistrictRow { code: Code, name: Text }
 data DistrictPage is Json { districts: List<DistrictRow>, next: Text? = none }

@@ -1,4 +1,5 @@
 import error
+import web
 import ./helpers { new_year, transfer }
 
 fn districts_from(rows: Str) -> Map<Code, Text> {

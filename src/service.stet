@@ -6,10 +6,13 @@ import web
 // How many calls are made to a service at once.
 pub const max_calls = 4
 
+// `setting` is the variable that gave the service's address.
+pub type Client { http: web.Client, setting: Text }
+
 // Every call only reads, so one that fails can be made again.
-pub fn client(url: Url) -> web.Client {
+pub fn client(url: Url, setting: Str) -> Client {
   retry = web.Retry { max_attempts: 3, statuses: [429, 500, 502, 503, 504] }
-  web.Client { site: web.site(url), timeout: 30s, retry }
+  Client { http: web.Client { site: web.site(url), timeout: 30s, retry }, setting }
 }
 
 // A reply that's well formed, but can't be right.
@@ -19,6 +22,21 @@ BadReply is Shown {
   fn text(self) -> LogLine { system.unquoted_line(@message) }
 }
 
+// This is web.Client's `get_json`, but for its message about a redirect, which is for programmers.
+// Ours leaves out both addresses, since either may hold a key.
+fn Client.get_json<Page: Json + Owned>(self, path: Url) -> Page {
+  headers = [("accept", "application/json")]
+  call = web.Request { headers, decompress: true, allow_close_delimited: true }
+  answer = @http.send(path, call)
+  if answer.status() is some(status) and status is 301 | 302 | 303 | 307 | 308 {
+    fail BadReply {
+      message: "it answered {status}, a redirect, which isn't followed. Check {@setting}",
+    }
+  }
+
+  answer.require_success(call).parse_json<Page>()
+}
+
 // A service that filters its rows may send empty pages. But after this many in a row with nothing
 // new, it's taken to be one that offers another page forever.
 const max_idle_pages = 100
@@ -26,7 +44,7 @@ const max_idle_pages = 100
 // Fetches a list's pages in order. `next_of` returns the token of the page after this one, if any,
 // and `keys_of` returns what tells each of its rows from the list's others.
 pub fn all_pages<Page: Json + Owned>(
-  api: web.Client,
+  api: Client,
   path: Url,
   next_of: fn(Page) -> Text?,
   keys_of: fn(Page) -> List<Text>,

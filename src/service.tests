@@ -51,6 +51,12 @@ test "a list that keeps growing is read to its end, even past empty pages" {
   with Http = serving(pages) { expect each(Call.all).row_count() == row_count }
 }
 
+test "every call asks for JSON" {
+  var http = serving([[1], [2]])
+  with Http = edit http { expect each(Call.all).row_count() == 2 }
+  expect http.sent.all(request => request.header("accept") == "application/json")
+}
+
 // ## Statuses
 
 // The message for a call whose first page is followed by this answer, or that gets it at once.

@@ -1,14 +1,13 @@
 // The statistics service, which publishes each year of a series on the boundaries of some date.
 import json { Json, RawJson }
 import time { Date }
-import web
 import ./figures { Count, Figure, Release }
 import ./register { Code }
 import ./service { BadReply }
 
-pub type Statistics { api: web.Client }
+pub type Statistics { api: service.Client }
 
-pub fn at(url: Url) -> Statistics { Statistics { api: service.client(url) } }
+pub fn at(url: Url) -> Statistics { Statistics { api: service.client(url, "STATISTICS_URL") } }
 
 // A withheld figure may have any placeholder for its count, such as 0, -1 or "x". So a count is
 // only read once its figure is known not to be withheld.

@@ -1,4 +1,5 @@
 import error
+import web
 
 // Fetches a release from a service that sends these pages.
 fn fetched(pages: [Str]) -> Release {
