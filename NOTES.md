@@ -1,10 +1,7 @@
 # Notes
 
 ## Open questions
-- What should `chosen districts` give if `--only` names just part of a group, as `--only D1` does in
-  the demo without `--estimate`? That part has no figures of its own for every year, and rules 1 and
-  6 forbid making them up. So the row takes in the whole group, and its footnote names the districts
-  that this adds. Would you rather have an error?
+None.
 
 ## Rules that must always hold
 1. Each area in the table is the same land in every year, and no group is larger than it has to be.

@@ -424,6 +424,12 @@ const two_groups = County {
   years: "--from 2019 --to 2020",
 }
 
+test "the footnote doesn't name a group that has no chosen district" {
+  flags = each("--only A1,C", "--only A1 --only C", "--only A1,C --by-district")
+  expect two_groups.chosen_row(flags)[15]
+    == "Also includes Ash South (A2), to cover the same land every year."
+}
+
 test "a second --only adds to the first" {
   expect two_groups.compared("--total --only A1 --only C") == [
     "group A1  30,20000,1.50,40,20000,2.00,0.50,33.33,0.50,0.50,up,exact",
