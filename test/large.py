@@ -61,7 +61,7 @@ warnings = [
 ]
 
 
-def table(*options):
+def table(*options, warnings=warnings):
     started = time.monotonic()
     command = [os.environ["PROGRAM"], "homes", "--from=2015", "--to=2024", "--out=table.csv", *options]
     run = services.run(
@@ -102,6 +102,10 @@ assert (country["count_before"], country["status"]) == ("", "incomplete")
 for column, series, period in [("base_before", "population", years[:5]), ("count_after", "homes", years[5:])]:
     published = sum(sum(releases[series, year][1].values()) for year in period)
     assert sum(int(row[column]) for row in rows) == int(country[column]) == published
+
+# The years between these periods have no figures, so their names are checked on 31 December.
+at_year_ends = [line.replace("-01-01", "-12-31") for line in warnings]
+assert len(table("--compare=1", "--estimate", warnings=at_year_ends)) == len(codes)
 
 # Linux allows 128 KB in one argument, so this is about the longest list there can be.
 picked = set(rng.sample(codes, 21_000))
