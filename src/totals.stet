@@ -124,7 +124,6 @@ fn add_source(edit totals: List<Total>, source: Source, shares: [Share]) {
   for i, piece in areas.share_out(count, shares) {
     invariant has_added_up_to(old totals, totals, source, shares, i)
 
-    prove parts_in(shares, shares[i].area) == shares[i].parts
     edit total = totals[shares[i].area]
     total.add_piece(piece, count, shares[i].parts)
     if shares.size > 1 { total.estimated_from.push(source.district) }

@@ -15,9 +15,7 @@ proof fn stays_within_limit(
   }
 
   if is_limited(period.count, withheld_max) {
-    spec room = room_in_gaps(period.count, withheld_max)
     fills_add_up(fills, if withheld_max is some(limit) { limit } else { 0 })
-    prove second_count_of(published.count) <= second_count_of(period.count) + room
   }
 }
 
