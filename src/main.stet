@@ -173,7 +173,7 @@ fn fetch_register(
     any Geography.districts(_, on) returned listed { on == date and identical(listed, names) }
   }
 
-  // So is the end of each year that they skip, but its list gives no district a name.
+  // The end of each year that the dates skip is checked too, but its list names no district.
   claim if succeeds {
     every date in renamings.skipped_year_ends(figure_dates + [map_date]) {
       any Register.check(_, checked, names) returned _ {
