@@ -1,84 +1,78 @@
 # Notes
 
-## Open questions
-None.
-
 ## Rules that must always hold
 1. Each area in the table is the same land in every year, and no group is larger than it has to be.
-   No weight is guessed.
 2. A figure goes to the district that had its code on its date, and never to another that had the
    same code earlier or later.
-3. Sharing out a count never makes or loses a home: the whole shares add up exactly to their source.
-4. A withheld figure never becomes zero. Every total that needs it is marked incomplete.
-5. A rate is worked out from the counts in its own row, and never from other rates.
-6. Nothing is estimated unless I ask, and every estimate says that it is one.
-7. If a service fails, or the services contradict each other, I get an error and no table.
+3. Counts add up exactly. The whole shares of a count add up to their source, and a period's counts
+   add up to its years'.
+4. A figure that's withheld, or has a flag that the program doesn't know, never becomes zero or any
+   other number in a count, a rate, `change` or `percent`, even with `--withheld-max`. Every total
+   that needs a withheld figure is marked incomplete.
+5. Every rate and change is worked out from the counts in its own row, and never from other rates.
+6. Nothing is estimated unless the user asks, no weight is guessed, and every estimate says that it
+   is one.
+7. If a service fails, or the services contradict each other, the user gets an error and no table.
 8. A split's weights are accepted just when rounding explains their total, and that total isn't 0.
 9. A code that changes its name between the dates used, with no change recorded, never passes in
    silence. Names are checked in every calendar year, from the earliest date used to the latest.
-10. Had the unpublished counts been published, within my limit, `change` would lie from `change_low`
-    to `change_high`, and any direction but `unknown` would be the same. Such a direction is also
-    true of the periods' second counts, whose shares are added up before they're rounded.
-11. A period's counts add up exactly to its years', and every rate and change comes from counts,
-    never from rounded rates.
-12. A withheld figure never becomes a number in a count, a rate, `change` or `percent`, even with
-    `--withheld-max`.
-13. Each row that `--only` keeps is exactly as it is without `--only`, and without it every row is
-    kept.
-14. A figure with a flag that the program doesn't know never becomes a number.
+10. Had the unpublished counts been published, within the user's limit, `change` would lie from
+    `change_low` to `change_high`, and any direction but `unknown` would be the same. Such a
+    direction is also true of the periods' second counts, whose shares are added up before they're
+    rounded.
+11. Each row that `--only` keeps is exactly as it is without `--only`.
 
 ## Other rules
-- A figure that's marked as withheld is withheld, whatever stands in for its count.
-- Any other negative count is refused, with exit 3.
+
+### Reading the services
+- Up to four calls are made at once. Each is tried up to three times, for 30 seconds each.
+- A figure that's marked as withheld is withheld, whatever stands in for its count. Any other
+  negative count is refused, with exit 3.
 - A figure's unknown field is refused whatever its value, even `false` or `null`, and even if there's
   no count. Of several, the message names the first.
 - A figure that has the same field twice is refused with exit 3, even if it's withheld.
+- A figure with no count is unpublished. A whole year that the service doesn't have, or for which it
+  lists no figures, is an error.
 - Land can't enter or leave the country. A district that appears from nowhere or vanishes is
   refused, with exit 1.
-- A district that a year's figures leave out, or give no count, makes its totals incomplete. A whole
-  year that the service doesn't have, or for which it lists no figures, is an error.
+
+### Areas and estimates
+- Any transfer of land ties two districts into a group, even if its weight is 0.
 - Weights only lead forward in time. Changes after `--map-date` are grouped, even with `--estimate`.
 - A split whose pieces rejoin goes whole to that district even if it has weights. They're still
   checked, but aren't used. Every piece has to get there, even one of weight 0. It isn't enough for
   the pieces to be shared among the same districts by the same weights.
-- Weights are rounded to nine places, and multiplied along a chain of changes to 18. A count is
-  rounded once, at the end, and if remainders are equal to 18 places, the earlier area's goes up.
-- Any transfer of land ties two districts into a group, even if its weight is 0.
+- Weights are multiplied along a chain of changes to 18 places. A count is rounded once, at the end,
+  and if remainders are equal to 18 places, the earlier area's goes up.
 - A piece of weight 0 needs its source's withheld figure, so its total is incomplete.
+
+### The table and the warnings
 - A rate has two places, and a half rounds up. A base of 0 gives a blank rate and a footnote.
 - Areas are in order of their lowest codes, and a group's id is made from that code.
 - A district that was renamed has its name of the map's date. One that isn't on the map has its name
   of the latest date that the figures use while it existed.
 - A name or a footnote lists up to four districts. Of more, it lists three and counts the rest.
 - A cell that a spreadsheet would run as a formula gets a `'` in front.
-- Up to four calls are made at once. Each is tried up to three times, for 30 seconds each.
 - A change from a code to itself counts as recorded, so that code's new name gets no warning.
 - In a warning, line breaks and other characters that a terminal would act on are escaped, as in
   `\x0a`. Tabs are kept, and no name is cut short.
 - After the table and any warnings are written, a line on standard error gives the map's date.
 
 ### With `--compare`
-- `change`, `percent`, `change_low` and `change_high` are rounded once, to two places, and a half
-  goes away from zero. A negative has no `'` and no quotes, and there's no `-0.00`.
-- Shares have 18 places, so three sixths can fall just short of a half. A second count's sum that's
-  within a trillionth of a half is taken to be one, and goes up.
+- `change_low` and `change_high` are rounded as `change` is. A negative has no `'` and no quotes.
 - `percent` is blank for a rate before that's exactly 0, and not for one that only rounds to 0.00.
-- Each area that needs a withheld count allows for all of `--withheld-max`, whatever its share, and
-  does so for each such count in each year.
+- An area allows for `--withheld-max` once for each withheld count that it needs, in each year.
 - A footnote has a group's sentence, then the yearly ones, then any about a 0, and then the limit.
   Yearly sentences that first appear in the same year are in the order of that year's own footnote.
 - A footnote mentions a period's base of 0, or a rate before of 0, even if the cell would have been
   blank anyway. It doesn't mention a single year's base of 0, since that costs the period nothing.
-- The last row of `--total` has no group's sentence, and lists no districts.
+- The rows that `--total` adds have no group's sentence, and list no districts.
 
 ### With `--only`
-- A group's rows are kept if any of its districts is chosen. With `--by-district`, only the chosen
-  districts' own rows are.
-- `chosen districts` adds up the same whole shares as its areas' rows show. A split district makes it
-  `estimated` only if some piece is left out, even one of weight 0. Each withheld figure that it
-  needs allows for all of M, once.
-- `chosen districts` has no group's sentence. If its groups have districts that weren't chosen, its
-  footnote begins as in "Also includes West Vale (D5), to cover the same land every year."
+- A split district makes `chosen districts` an estimate if any piece is left out, even one of
+  weight 0.
+- If its groups have districts that weren't chosen, the footnote of `chosen districts` begins as in
+  "Also includes West Vale (D5), to cover the same land every year."
 - A tab, a line break or any other character below a space counts as a space in the list.
 - The first unknown code is the first in the list as it was typed. Codes are looked up once the
   register has passed its checks, so a failed service or a broken register is reported first.
