@@ -15,7 +15,7 @@ data Place is Json {
   homes: Int = 101,
   people: Int = 1000,
   withheld: Text? = none,            // the series that withholds its figure
-  left_out: Text? = none,            // the series that doesn't list it
+  left_out: List<Text> = [],         // the series that don't list it, or "districts"
   written: Map<Text, Text> = Map(),  // for a series, its figure's fields after the code, as JSON
 }
 
@@ -28,12 +28,13 @@ data County {
   years: Text = "--from 2015 --to 2016",
 }
 
-fn County.places(self, year: Str) -> [Place] {
-  if year < @later_from { @earlier } else { @later }
+// The places that a series lists for a year, or that the list of "districts" does.
+fn County.places(self, list: Str, year: Str) -> List<Place> {
+  (if year < @later_from { @earlier } else { @later }).filter(place => not place.left_out.has(list))
 }
 
 fn County.figures_page(self, series: Str, year: Str) -> Text {
-  rows = @places(year).filter(place => place.left_out != series).map(place => {
+  rows = @places(series, year).map(place => {
     start = `{"code":"` + place.code + `",`
     if place.written.get(series) is some(fields) { return "{start}{fields}\}" }
     if place.withheld == series { return start + `"withheld":true}` }
@@ -60,7 +61,7 @@ Services is Peers {
     body = match request.route {
       ["GET", "figures"] => @county.figures_page(query["series"], query["year"])
       ["GET", "districts"] =>
-        `{"districts":` + json.encode(copy @county.places(query["on"][..4])) + "\}"
+        `{"districts":` + json.encode(@county.places("districts", query["on"][..4])) + "\}"
       ["GET", "changes"] =>
         `{"changes":` + json.encode(@county.changes.map(change => change_row(change))) + "\}"
       else => return FakeResponse { status: 404 }
@@ -301,7 +302,7 @@ test "a comparison copes with halves, zeros and gaps" {
       place_with("D", 5, 100),
       place_with("E", 5, 100),
       place_with("F", 4, 1000),
-      Place { ..place_with("G", 1, 1000), left_out: "homes" },
+      Place { ..place_with("G", 1, 1000), left_out: ["homes"] },
       place_with("H", 900, 1000),
     ],
   }
@@ -476,4 +477,52 @@ test "a figure with a flag that isn't known is refused" {
 test "a withheld figure may have other fields" {
   expect ash_with("homes", `"count":0,"withheld":true,"reason":"small"`).compared("")
     == ["A  100,10000,10.00,,10000,,,,-10.00,,unknown,incomplete"]
+}
+
+test "of two unknown fields, the first is named" {
+  stderr = "oldfigures: can't get homes for 2016 from the statistics service: "
+    + "the figure for A has the unknown field \"note\"\n"
+  expect ash_with("homes", `"note":"x","count":0,"flag":1`).run()
+    == CommandResult { exit_code: 3, stderr }
+}
+
+// ## Which contradiction is reported
+
+// The only district builds 5 homes in 2015, and 3 in each later year.
+fn ash_alone(name: Str = "Ash") -> County {
+  ash = Place { code: "A", name, homes: 5 }
+  County { earlier: [ash], later: [Place { ..ash, homes: 3 }] }
+}
+
+test "a stray district is reported on a date that's used, before one that's skipped" {
+  var county = County { ..ash_alone(), years: "--from 2015 --to 2017" }
+  county.later.push(Place { code: "Z", name: "Stray", left_out: ["homes", "population"] })
+  stderr = "oldfigures: the register of boundary changes doesn't add up: "
+    + "Z is listed on 2017-12-31, but by the recorded changes it didn't exist then\n"
+  expect county.run("--compare 1") == CommandResult { exit_code: 1, stderr }
+}
+
+test "a stray count is reported before any stray base, but after an unknown --only code" {
+  var county = ash_alone()
+  county.earlier.push(Place { code: "P", name: "Stray", left_out: ["districts", "homes"] })
+  county.later.push(Place { code: "H", name: "Stray", left_out: ["districts", "population"] })
+  stray = "oldfigures: homes for 2016 has a figure for H, "
+    + "but no district had that code on 2016-12-31\n"
+  expect county.run(each("", "--compare 1 --total"))
+    == CommandResult { exit_code: 1, stderr: stray }
+
+  unknown = "oldfigures: --only: no district has the code Z on 2016-12-31\n"
+  expect county.run("--only Z") == CommandResult { exit_code: 2, stderr: unknown }
+}
+
+// ## Quoting
+
+test "after a name that's a formula, the yearly table quotes every cell, and a comparison doesn't" {
+  county = ash_alone("=Ash")
+  expect county.run().stdout.lines()[1..] == [
+    `A,"'=Ash","A","2015","5","1000","5.00","exact",""`,
+    `A,"'=Ash","A","2016","3","1000","3.00","exact",""`,
+  ]
+  expect county.run("--compare 1").stdout.lines()[1..]
+    == [`A,"'=Ash","A",5,1000,5.00,3,1000,3.00,-2.00,-40.00,-2.00,-2.00,down,exact,`]
 }

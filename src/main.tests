@@ -145,6 +145,27 @@ test "wrong options and missing settings are refused" {
   })
 }
 
+test "an option is refused in its own words, before the addresses are read" {
+  (arguments, complaint) = each(
+    ("--total", "--total needs --compare"),
+    (
+      "--compare 99999999999999999999",
+      "--compare: must be at least 1, and the two periods can't overlap",
+    ),
+    ("--compare two", "--compare has to be an integer"),
+    (
+      "--compare 2 --withheld-max 99999999999999999999",
+      "--withheld-max: must be from 1 to 4294967295",
+    ),
+    ("--scale 99999999999999999999", "--scale is out of range"),
+    ("--per ''", "--per: can't be empty"),
+  )
+  scenarios.run(main, autostart: false, () => {
+    expect run_command("homes --from 2015 --to 2024 {arguments}")
+      == CommandResult { exit_code: 2, stderr: "oldfigures: {complaint} (see --help)\n" }
+  })
+}
+
 test "a scale that's refused is told its true range" {
   scenarios.run(main, autostart: false, () => {
     stderr = "oldfigures: --scale: must be from 1 to 4294967295 (see --help)\n"
