@@ -97,7 +97,7 @@ pub fn csv_table(
         and totals.is_chosen_total(chosen.bases[y], layout, sources, is_chosen)
     }
 
-    notes = report.unchosen_notes(register, layout.areas, style)
+    notes = unchosen_notes(register, layout.areas, style)
     ending = row_ending(register, years, chosen, notes, style.scale, withheld_max)
     out.add("chosen districts,Chosen districts,,{ending}\n")
   }
@@ -287,4 +287,13 @@ fn limit_notes(
   sets_high = bounds.high is not none and after.count.count() is none
   if not sets_low and not sets_high { return [] }
   ["The range of the change takes each withheld {series} figure to be at most {limit}."]
+}
+
+// Names the districts that weren't chosen, but are in a group with one that was.
+fn unchosen_notes(register: Register, all_areas: [areas.Area], style: Style) -> List<Text> {
+  added = all_areas
+    .filter(area => style.keeps_area(register, area))
+    .flat_map(area => area.districts.filter(id => not style.keeps(register.districts[id].code)))
+  if added.is_empty() { return [] }
+  ["Also includes {report.district_list(register, added)}, to cover the same land every year."]
 }

@@ -20,6 +20,7 @@ import ./service
 import ./statistics { Statistics }
 import ./totals { Scale }
 import ./trends { WithheldMax }
+import ./yearly
 
 // Writes a CSV table of yearly counts and rates, for areas that stay comparable as districts
 // change. With --compare, each area has one row, which compares two periods.
@@ -298,7 +299,7 @@ fn make_table(
   options: Options,
 ) -> Text {
   // The table is the kind that was asked for, and is made from just what this was given.
-  claim before report.csv_table(used_history, used_years, used_style) {
+  claim before yearly.csv_table(used_history, used_years, used_style) {
     options.compare is none
       and used_history == history
       and identical(used_years, years)
@@ -315,11 +316,11 @@ fn make_table(
   }
 
   claim if succeeds {
-    (any report.csv_table returned text { text == result })
+    (any yearly.csv_table returned text { text == result })
       or any comparison.csv_table returned text { text == result }
   }
 
-  if options.compare is none { return report.csv_table(history, years, style) }
+  if options.compare is none { return yearly.csv_table(history, years, style) }
   comparison.csv_table(history, years, style, options.withheld_max, options.total)
 }
 
