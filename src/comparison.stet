@@ -1,24 +1,23 @@
 // Writes the table that compares two periods, with a row for each area, or for each district.
 import big { Integer }
 import csv
-import ./areas
+import ./areas { Area, Layout }
 import ./figures
 import ./register { Register }
 import ./report { Status, Style, Year, number_cells }
+import ./tally { Scope, Tally }
 import ./totals { Scale, Total }
 import ./trends { Period, WithheldMax }
 
-const area_header = "area,name,districts,"
-  + "count_before,base_before,rate_before,count_after,base_after,rate_after,"
-  + "change,percent,change_low,change_high,direction,status,footnote\n"
-
-// A group's counts are repeated for each of its districts, so these columns say whose they are.
-const district_header = "district,name,area,"
-  + "area_count_before,area_base_before,rate_before,area_count_after,area_base_after,rate_after,"
-  + "change,percent,change_low,change_high,direction,status,footnote\n"
+fn columns(style: Style) -> List<Text> {
+  style.heading_columns()
+    + [style.total_column("count_before"), style.total_column("base_before"), "rate_before"]
+    + [style.total_column("count_after"), style.total_column("base_after"), "rate_after"]
+    + ["change", "percent", "change_low", "change_high", "direction", "status", "footnote"]
+}
 
 // A row's totals for each of the table's years.
-data History { counts: List<Total>, bases: List<Total> }
+data RowTotals { counts: List<Total>, bases: List<Total> }
 
 // The first half of `years` is the period before, and the second half is the period after.
 pub fn csv_table(
@@ -30,122 +29,69 @@ pub fn csv_table(
 ) -> Text {
   require years.size >= 2 and years.size % 2 == 0
 
-  // Each row is worked out from one area's own totals, or the chosen districts' or the country's,
-  // as the user asked.
-  claim before row_ending(_, used_years, history, _, scale, limit) {
+  // Each row is worked out from the figures for its own land, which the user asked for.
+  claim before row_ending(_, used_years, row, _, scale, limit) {
     layout = areas.lay_out(register, style.map_date, style.method)
-    is_chosen = chosen_areas(register, layout, style)
     used_years.size == years.size
       and scale == style.scale
       and limit == withheld_max
-      and history.counts.size == years.size
-      and history.bases.size == years.size
-      and ((any a in 0..layout.areas.size {
+      and row.counts.size == years.size
+      and row.bases.size == years.size
+      and any scope in tally.scopes_of(register, layout, style, has_total) {
         every y, year in years {
           figures.join(register, year.counts) returns count_sources
             and figures.join(register, year.bases) returns base_sources
-            and totals.is_total_of(history.counts[y], layout, count_sources, a)
-            and totals.is_total_of(history.bases[y], layout, base_sources, a)
+            and tally.is_total_for(scope, row.counts[y], layout, count_sources)
+            and tally.is_total_for(scope, row.bases[y], layout, base_sources)
         }
-      })
-        or (has_total and style.only is not none and every y, year in years {
-          figures.join(register, year.counts) returns count_sources
-            and figures.join(register, year.bases) returns base_sources
-            and totals.is_chosen_total(history.counts[y], layout, count_sources, is_chosen)
-            and totals.is_chosen_total(history.bases[y], layout, base_sources, is_chosen)
-        })
-        or (has_total and every y, year in years {
-          figures.join(register, year.counts) returns count_sources
-            and figures.join(register, year.bases) returns base_sources
-            and totals.is_country_total(history.counts[y], count_sources)
-            and totals.is_country_total(history.bases[y], base_sources)
-        }))
+      }
   }
 
-  layout = areas.lay_out(register, style.map_date, style.method)
-  counts = years.map(year => totals.add_up(layout, figures.join(register, year.counts)))
-  bases = years.map(year => totals.add_up(layout, figures.join(register, year.bases)))
-
-  var out: Text = if style.by_district { district_header } else { area_header }
-  for a, area in layout.areas {
-    history = History { counts: counts.map(year => year[a]), bases: bases.map(year => year[a]) }
-    ending =
-      row_ending(register, years, history, report.group_notes(area), style.scale, withheld_max)
-    for heading in report.kept_headings(register, area, style) {
+  Tally { layout, scopes, counts, bases } = Tally(register, years, style, has_total)
+  var out = "{text_cells(columns(style))}\n"
+  for s, scope in scopes {
+    row = RowTotals { counts: counts.map(year => year[s]), bases: bases.map(year => year[s]) }
+    notes = scope_notes(register, layout, style, scope)
+    ending = row_ending(register, years, row, notes, style.scale, withheld_max)
+    for heading in headings(register, layout, style, scope) {
       out.add("{text_cells(heading)},{ending}\n")
     }
-  }
-
-  if has_total and style.only is not none {
-    is_chosen = chosen_areas(register, layout, style)
-    chosen = History {
-      counts: years.map(
-        year => totals.chosen_together(layout, figures.join(register, year.counts), is_chosen)
-      ),
-      bases: years.map(
-        year => totals.chosen_together(layout, figures.join(register, year.bases), is_chosen)
-      ),
-    }
-
-    prove every y, year in years {
-      figures.join(register, year.counts) returns sources
-        and totals.is_chosen_total(chosen.counts[y], layout, sources, is_chosen)
-    }
-
-    prove every y, year in years {
-      figures.join(register, year.bases) returns sources
-        and totals.is_chosen_total(chosen.bases[y], layout, sources, is_chosen)
-    }
-
-    notes = unchosen_notes(register, layout.areas, style)
-    ending = row_ending(register, years, chosen, notes, style.scale, withheld_max)
-    out.add("chosen districts,Chosen districts,,{ending}\n")
-  }
-
-  if has_total {
-    // Adding up the areas would allow for a shared withheld figure once in each of them.
-    country = History {
-      counts: years.map(year => totals.whole_country(figures.join(register, year.counts))),
-      bases: years.map(year => totals.whole_country(figures.join(register, year.bases))),
-    }
-
-    ending = row_ending(register, years, country, [], style.scale, withheld_max)
-    out.add("all districts,All districts,,{ending}\n")
   }
 
   out
 }
 
-// Says for each area whether it has a chosen district.
-fn chosen_areas(register: Register, layout: areas.Layout, style: Style) -> List<Bool> {
-  claim result.size == layout.areas.size
-  claim every a, area in layout.areas { result[a] == style.keeps_area(register, area) }
-
-  layout.areas.map(area => style.keeps_area(register, area))
+// The scope gets a row for each of these.
+fn headings(register: Register, layout: Layout, style: Style, scope: Scope) -> List<[Text; 3]> {
+  match scope {
+    :area(a) => report.kept_headings(register, layout.areas[a], style)
+    :chosen(_) => [["chosen districts", "Chosen districts", ""]]
+    :country => [["all districts", "All districts", ""]]
+  }
 }
 
 // A row's CSV, from its first count to its footnote, which begins with `first_notes`.
 fn row_ending(
   register: Register,
   years: [Year],
-  history: History,
+  row: RowTotals,
   first_notes: List<Text>,
   scale: Scale,
   withheld_max: WithheldMax?,
 ) -> Text {
-  // The periods are the two halves of the history, in order.
+  // The periods are the two halves of the years, in order.
   claim before period_cells(first, second, used_scale, limit) {
-    first == history.period(0, years.size / 2)
-      and second == history.period(years.size / 2, years.size)
+    first == row.period(0, years.size / 2)
+      and second == row.period(years.size / 2, years.size)
       and used_scale == scale
       and limit == withheld_max
   }
 
-  before = history.period(0, years.size / 2)
-  after = history.period(years.size / 2, years.size)
+  before = row.period(0, years.size / 2)
+  after = row.period(years.size / 2, years.size)
   numbers = period_cells(before, after, scale, withheld_max)
   sentences = first_notes
-    + yearly_notes(register, years, history)
+    + yearly_notes(register, years, row)
     + zero_notes(years[0].bases.series, before, after)
     + limit_notes(years[0].counts.series, before, after, scale, withheld_max)
   footnote = if sentences.is_empty() { "" } else { text_cells([sentences.join(" ")]) }
@@ -162,7 +108,7 @@ fn text_cells(cells: [Text]) -> Text {
 
 // ## Numbers
 
-fn History.period(self, start: Size, end: Size) -> Period {
+fn RowTotals.period(self, start: Size, end: Size) -> Period {
   require start <= end <= @counts.size and end <= @bases.size
   claim result.count == totals.pool(@counts[start..end])
   claim result.base == totals.pool(@bases[start..end])
@@ -240,12 +186,30 @@ fn hundredths_cell(hundredths: Integer?) -> Text {
 
 // ## The footnote
 
+// The sentences that begin the scope's footnote.
+fn scope_notes(register: Register, layout: Layout, style: Style, scope: Scope) -> List<Text> {
+  match scope {
+    :area(a) => report.group_notes(layout.areas[a])
+    :chosen(_) => unchosen_notes(register, layout.areas, style)
+    :country => []
+  }
+}
+
+// Names the districts that weren't chosen, but are in a group with one that was.
+fn unchosen_notes(register: Register, all_areas: [Area], style: Style) -> List<Text> {
+  added = all_areas
+    .filter(area => style.keeps_area(register, area))
+    .flat_map(area => area.districts.filter(id => not style.keeps(register.districts[id].code)))
+  if added.is_empty() { return [] }
+  ["Also includes {report.district_list(register, added)}, to cover the same land every year."]
+}
+
 // Each different sentence about a year's figures, earliest first, after all the years that have it.
-fn yearly_notes(register: Register, years: [Year], history: History) -> List<Text> {
+fn yearly_notes(register: Register, years: [Year], row: RowTotals) -> List<Text> {
   var years_of = Map<Text, List<Int>>()
   for y, year in years {
-    sentences = report.source_notes(register, year.counts.series, history.counts[y])
-      + report.source_notes(register, year.bases.series, history.bases[y])
+    sentences = report.source_notes(register, year.counts.series, row.counts[y])
+      + report.source_notes(register, year.bases.series, row.bases[y])
     for sentence in sentences {
       // A series that's its own base gives each sentence twice.
       edit listed = years_of.get_or_insert(sentence, [])
@@ -287,13 +251,4 @@ fn limit_notes(
   sets_high = bounds.high is not none and after.count.count() is none
   if not sets_low and not sets_high { return [] }
   ["The range of the change takes each withheld {series} figure to be at most {limit}."]
-}
-
-// Names the districts that weren't chosen, but are in a group with one that was.
-fn unchosen_notes(register: Register, all_areas: [areas.Area], style: Style) -> List<Text> {
-  added = all_areas
-    .filter(area => style.keeps_area(register, area))
-    .flat_map(area => area.districts.filter(id => not style.keeps(register.districts[id].code)))
-  if added.is_empty() { return [] }
-  ["Also includes {report.district_list(register, added)}, to cover the same land every year."]
 }

@@ -34,6 +34,17 @@ pub fn Style.keeps_area(self, register: Register, area: Area) -> Bool {
 // A name or a footnote lists this many districts, and counts the rest.
 const max_listed = 4
 
+// The names of the three columns that a row's heading fills.
+pub fn Style.heading_columns(self) -> List<Text> {
+  if @by_district { ["district", "name", "area"] } else { ["area", "name", "districts"] }
+}
+
+// Names a column of counts or bases. By district, a group's are repeated for each of its districts,
+// so the name says whose they are.
+pub fn Style.total_column(self, name: Str) -> Text {
+  if @by_district { "area_{name}" } else { name }
+}
+
 // The headings of those of an area's rows that the table keeps.
 pub fn kept_headings(register: Register, area: Area, style: Style) -> List<[Text; 3]> {
   spec usual = headings(register, area, style.by_district)

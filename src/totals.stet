@@ -65,7 +65,7 @@ spec fn keeps_marks(before: [Total], after: [Total]) -> Bool {
   }
 }
 
-spec fn has_no_estimates(totals: [Total]) -> Bool {
+pub spec fn has_no_estimates(totals: [Total]) -> Bool {
   every total in totals { total.estimated_from.is_empty() }
 }
 

@@ -4,16 +4,14 @@ import ./areas { Area }
 import ./figures
 import ./register { Register }
 import ./report { Style, Year, number_cells }
+import ./tally { Tally }
 import ./totals { Scale, Total }
 
-const area_columns: List<Text> = [
-  "area", "name", "districts", "year", "count", "base", "rate", "status", "footnote",
-]
-
-// A group's counts are repeated for each of its districts, so these columns say whose they are.
-const district_columns: List<Text> = [
-  "district", "name", "area", "year", "area_count", "area_base", "rate", "status", "footnote",
-]
+fn columns(style: Style) -> List<Text> {
+  style.heading_columns()
+    + ["year", style.total_column("count"), style.total_column("base"), "rate"]
+    + ["status", "footnote"]
+}
 
 pub fn csv_table(register: Register, years: [Year], style: Style) -> Text {
   // **Nothing is estimated unless it's asked for.**
@@ -34,13 +32,11 @@ pub fn csv_table(register: Register, years: [Year], style: Style) -> Text {
       }
   }
 
-  layout = areas.lay_out(register, style.map_date, style.method)
-  counts = years.map(year => totals.add_up(layout, figures.join(register, year.counts)))
-  bases = years.map(year => totals.add_up(layout, figures.join(register, year.bases)))
+  Tally { layout, counts, bases, .. } = Tally(register, years, style, has_total: false)
 
   // Names come from another server, so a spreadsheet mustn't run one as a formula.
   var out = csv.Writer.for_people(',', line_ending: :lf)
-  out.write_row(if style.by_district { district_columns } else { area_columns })
+  out.write_row(columns(style))
   for a, area in layout.areas {
     yearly = List.filled_by(
       years.size,
