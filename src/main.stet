@@ -11,6 +11,7 @@ import tasks
 import time { Date }
 import ./areas { Method }
 import ./comparison
+import ./failure { Failure }
 import ./figures { Release, UnknownDistrict }
 import ./geography { Geography }
 import ./register { Contradiction, Register }
@@ -79,22 +80,6 @@ fn with_rule(take refusal: cli.Error) -> cli.Error {
   cli.invalid("oldfigures", message)
 }
 
-// The ways that a run can fail. Each one holds the message for the user.
-type Failure =
-  | contradiction(LogLine)
-  | bad_setting(LogLine)
-  | unknown_code(LogLine)
-  | not_fetched(LogLine)
-  | not_written(LogLine)
-
-table exit_code(failure: Failure) -> u8 {
-  :contradiction(_) => 1
-  :bad_setting(_)   => 2
-  :unknown_code(_)  => 2
-  :not_fetched(_)   => 3
-  :not_written(_)   => 4
-}
-
 fn connect() -> (Statistics, Geography) {
   statistics_url =
     settings.url("STATISTICS_URL") else fail error.bad_request("STATISTICS_URL isn't set")
@@ -105,7 +90,7 @@ fn connect() -> (Statistics, Geography) {
 
 fn fetch_release(publisher: Statistics, series: Str, year: Int) -> Release {
   publisher.release(series, year) catch e {
-    fail Failure.not_fetched("can't get {series} for {year} from the statistics service: {e}")
+    fail Failure(:not_fetched, "can't get {series} for {year} from the statistics service: {e}")
   }
 }
 
@@ -147,7 +132,7 @@ fn fetch_lists(surveyor: Geography, dates: [Date]) -> List<Map<register.Code, Te
   }
 
   tasks.map(dates, max_tasks: service.max_calls, date => surveyor.districts(date) catch e {
-    fail Failure.not_fetched("can't get the districts of {date} from the geography service: {e}")
+    fail Failure(:not_fetched, "can't get the districts of {date} from the geography service: {e}")
   })
 }
 
@@ -237,7 +222,7 @@ fn fetch_register(
   first = dates.find_min_by(date => date) else panic("the map has a date")
   last = dates.max() else panic("the map has a date")
   transfers = surveyor.transfers(dates[first], last) catch e {
-    fail Failure.not_fetched("can't get the boundary changes from the geography service: {e}")
+    fail Failure(:not_fetched, "can't get the boundary changes from the geography service: {e}")
   }
 
   {
@@ -267,7 +252,7 @@ fn fetch_register(
     (history, renamings.find(dates + year_ends, lists + year_end_lists, transfers))
   } catch e {
     reason = system.unquoted_line(e.message())
-    fail Failure.contradiction("the register of boundary changes doesn't add up: {reason}")
+    fail Failure(:contradiction, "the register of boundary changes doesn't add up: {reason}")
   }
 }
 
@@ -280,8 +265,9 @@ fn check_chosen(history: Register, codes: Set<Text>, map_date: Date) {
   on_map = history.codes_on(map_date)
   for code in codes {
     if not on_map.has(code) {
-      fail Failure.unknown_code(
-        "--only: no district has the code {system.unquoted_line(code)} on {map_date}"
+      fail Failure(
+        :unknown_code,
+        "--only: no district has the code {system.unquoted_line(code)} on {map_date}",
       )
     }
   }
@@ -376,7 +362,7 @@ fn run(options: Options) {
       and if style.only is some(codes) { check_chosen(history, codes, style.map_date) returned _ }
   }
 
-  (publisher, surveyor) = connect() catch e { fail Failure.bad_setting("{e}") }
+  (publisher, surveyor) = connect() catch e { fail Failure(:bad_setting, "{e}") }
 
   years = fetch_years(publisher, options)
   dates = years.map(year => year.counts.boundaries_on) + years.map(year => year.bases.boundaries_on)
@@ -395,11 +381,11 @@ fn run(options: Options) {
   }
 
   text = make_table(history, years, style, options) catch e {
-    fail Failure.contradiction(system.unquoted_line(e.message()))
+    fail Failure(:contradiction, system.unquoted_line(e.message()))
   }
 
   io.save_or_print(options.out?.path(), add => add(text)) catch e {
-    fail Failure.not_written("can't write the table: {e}")
+    fail Failure(:not_written, "can't write the table: {e}")
   }
 
   for at, renaming in renamed {
@@ -413,16 +399,8 @@ fn run(options: Options) {
 
 fn main() -> u8 {
   options = cli.read<Options>("oldfigures") catch e { return cli.report(with_rule(e)) }
-  run(options) catch failure {
-    message = match failure {
-      :contradiction(line)
-        | :bad_setting(line)
-        | :unknown_code(line)
-        | :not_fetched(line)
-        | :not_written(line) => line
-    }
-
-    return io.report(exit_code(failure), "oldfigures: {message}")
+  run(options) catch e {
+    return io.report(e.cause.exit_code, "oldfigures: {e.message}")
   }
 
   0
