@@ -51,6 +51,10 @@ type PeriodLength = Int where it >= 1
 type CodeList = Text
   where it.split(',').all(register.is_code), "must be codes separated by commas, with no spaces"
 
+// `with_rule` has to know these two by name.
+const compare_flag = "--compare"
+const withheld_max_flag = "--withheld-max"
+
 Options is cli.Cli {
   series as "SERIES",
   from as "--from YEAR",
@@ -58,8 +62,8 @@ Options is cli.Cli {
   per as "--per SERIES",
   map_date as "--map-date DATE",
   only as "--only CODES",
-  compare as "--compare N",
-  withheld_max as "--withheld-max M",
+  compare as "{compare_flag} N",
+  withheld_max as "{withheld_max_flag} M",
   out as "-o --out FILE"
 }
 
@@ -71,13 +75,13 @@ fn Options.chosen_codes(self) -> Set<Text>? {
 // `cli` only says "is out of range" of a number that's too long for an Int, so this gives the rule.
 fn with_rule(take refusal: cli.Error) -> cli.Error {
   if refusal.reason is not :invalid { return refusal }
-  message: LogLine = match "{refusal.name}" {
-    "--compare" => "--compare: must be at least 1, and the two periods can't overlap"
-    "--withheld-max" => "--withheld-max: must be from 1 to 4294967295"
+  rule: LogLine = match "{refusal.name}" {
+    main.compare_flag => "must be at least 1, and the two periods can't overlap"
+    main.withheld_max_flag => "must be from 1 to {trends.largest_limit}"
     else => return refusal
   }
 
-  cli.invalid("oldfigures", message)
+  cli.invalid("oldfigures", "{refusal.name}: {rule}")
 }
 
 fn connect() -> (Statistics, Geography) {

@@ -69,8 +69,10 @@ pub fn percent(before: Period, after: Period) -> Integer? {
   rounded(rise.mul_int(100), product(before.count.known, after.base.known))
 }
 
-// The user's word that no withheld count is larger than this.
-pub type WithheldMax = Int where 1 <= it <= 4_294_967_295
+pub const largest_limit = 4_294_967_295
+
+// The limit: the user's word that no withheld count is larger than this.
+pub type WithheldMax = Int where 1 <= it <= largest_limit
 
 pub type Direction = up | down | same | unknown
 
