@@ -121,7 +121,7 @@ test "the country's row is never estimated, and is the same in every kind of tab
 
 test "a spreadsheet won't run a name, in a heading or a footnote" {
   var register = history("-A", [])
-  register.confirm(new_year(2015), Map.of_pairs([("-A", "=1+1;=2, \"Ash\"\n")]))
+  register.take_names(new_year(2015), Map.of_pairs([("-A", "=1+1;=2, \"Ash\"\n")]))
   years = [year_of(2015, "-A=1", "-A=1"), year_of(2016, "-A=x", "-A=1")]
   [_, row] =
     csv.rows(csv_table(register, years, plain_style(), none), ',') else panic("there's one area")

@@ -151,22 +151,22 @@ fn fetch_register(
   // **Every date is checked,** against its own list. The map's is last, so its names are kept.
   claim if succeeds {
     every date in figure_dates + [map_date] {
-      any Register.confirm(_, checked, _) returned _ { checked == date }
+      any Register.take_names(_, checked, _) returned _ { checked == date }
     }
   }
 
   claim if succeeds {
-    last Register.confirm(_, checked, _) returned _ and checked == map_date
+    last Register.take_names(_, checked, _) returned _ and checked == map_date
   }
 
-  claim before Register.confirm(_, date, names) {
+  claim before Register.take_names(_, date, names) {
     any Geography.districts(_, on) returned listed { on == date and identical(listed, names) }
   }
 
-  // The end of each year that the dates skip is checked too, but its list names no district.
+  // The end of each year that the dates skip is checked too, but no name is taken from its list.
   claim if succeeds {
     every date in renamings.skipped_year_ends(figure_dates + [map_date]) {
-      any Register.check(_, checked, names) returned _ {
+      any Register.check_codes(_, checked, names) returned _ {
         checked == date
           and any Geography.districts(_, on) returned listed {
             on == date and identical(listed, names)
@@ -175,7 +175,7 @@ fn fetch_register(
     }
   }
 
-  claim before Register.confirm(_, date, _) { date == map_date or figure_dates.has(date) }
+  claim before Register.take_names(_, date, _) { date == map_date or figure_dates.has(date) }
 
   // The changes are those from the earliest of the dates to the latest. Any more would make groups
   // larger than they have to be.
@@ -233,24 +233,24 @@ fn fetch_register(
     var history = register.replay(dates[first], Set.of(lists[first].keys()), transfers)
     for i, date in dates {
       invariant every done in dates[..i] {
-        any Register.confirm(_, checked, _) returned _ { checked == done }
+        any Register.take_names(_, checked, _) returned _ { checked == done }
       }
 
       invariant if i > 0 {
-        last Register.confirm(_, checked, _) returned _ and checked == dates[i - 1]
+        last Register.take_names(_, checked, _) returned _ and checked == dates[i - 1]
       }
 
-      history.confirm(date, lists[i])
+      history.take_names(date, lists[i])
     }
 
     for i, date in year_ends {
       invariant every k in 0..i {
-        any Register.check(_, checked, names) returned _ {
+        any Register.check_codes(_, checked, names) returned _ {
           checked == year_ends[k] and identical(names, year_end_lists[k])
         }
       }
 
-      history.check(date, year_end_lists[i])
+      history.check_codes(date, year_end_lists[i])
     }
 
     (history, renamings.find(dates + year_ends, lists + year_end_lists, transfers))

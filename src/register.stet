@@ -23,7 +23,7 @@ pub data Link { to: Size, weight: Weight? }
 // `end` is the first day without the district, and `links` says where its land went on that day.
 pub data District {
   code: Code,
-  name: Text = "",  // is set by `Register.confirm`
+  name: Text = "",  // is set by `Register.take_names`
   start: Date,
   end: Date? = none,
   links: List<Link> = [],
@@ -461,7 +461,7 @@ pub spec fn same_boundaries(before: [District], after: [District]) -> Bool {
 
 // Checks the register against the official list of a date's districts, which shows up changes that
 // were never recorded.
-pub fn Register.check(self, date: Date, names: Map<Code, Text>) {
+pub fn Register.check_codes(self, date: Date, names: Map<Code, Text>) {
   // The list is accepted if it has just the codes that the register has on that date, and not
   // otherwise.
   claim succeeds == agrees_with(@districts, date, names)
@@ -476,8 +476,8 @@ pub fn Register.check(self, date: Date, names: Map<Code, Text>) {
   }
 }
 
-// Checks a date's list, and takes the districts' names from it.
-pub fn Register.confirm(edit self, date: Date, names: Map<Code, Text>) {
+// Takes the districts' names from a date's list, once its codes have passed `check_codes`.
+pub fn Register.take_names(edit self, date: Date, names: Map<Code, Text>) {
   claim succeeds == agrees_with(old @districts, date, names)
 
   // Those districts get their names, and nothing else changes.
@@ -492,7 +492,7 @@ pub fn Register.confirm(edit self, date: Date, names: Map<Code, Text>) {
     }
   }
 
-  @check(date, names)
+  @check_codes(date, names)
   for edit district in @districts {
     if district.exists_on(date) { district.name = names[district.code] }
   }

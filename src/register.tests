@@ -95,11 +95,11 @@ test "a district's only change has to take all of its land" {
 
 test "the official list names the districts, and has to agree with the changes" {
   var register = history("A", ["2016 A B"])
-  register.confirm(new_year(2016), Map.of_pairs([("B", "Birch")]))
+  register.take_names(new_year(2016), Map.of_pairs([("B", "Birch")]))
   expect register.districts.map(district => district.name) == ["", "Birch"]
-  expect register.confirm(
+  expect register.take_names(
     new_year(2016),
     Map.of_pairs([("A", "Ash"), ("B", "Birch")]),
   ) fails Contradiction.unexplained_district("A", _)
-  expect register.confirm(new_year(2016), Map()) fails Contradiction.vanished_district("B", _)
+  expect register.take_names(new_year(2016), Map()) fails Contradiction.vanished_district("B", _)
 }

@@ -56,7 +56,7 @@ test "a withheld figure isn't shared out" {
 
 test "a spreadsheet won't run a name" {
   var register = history("A", [])
-  register.confirm(new_year(2015), Map.of_pairs([("A", "=1+1, \"Ash\"")]))
+  register.take_names(new_year(2015), Map.of_pairs([("A", "=1+1, \"Ash\"")]))
   text = csv_table(register, [year_of(2015, "A=1", "A=1")], plain_style())
   expect csv.rows(text, ',')[1][1] == "'=1+1, \"Ash\""
 }
