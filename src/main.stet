@@ -10,11 +10,12 @@ import system
 import tasks
 import time { Date }
 import ./areas { Method }
+import ./boundaries
 import ./comparison
 import ./failure { Failure }
-import ./figures { Release, UnknownDistrict }
+import ./figures { Release }
 import ./geography { Geography }
-import ./register { Contradiction, Register }
+import ./register { Register }
 import ./renamings { Renaming }
 import ./report
 import ./service
@@ -119,147 +120,6 @@ fn fetch_years(publisher: Statistics, options: Options) -> List<report.Year> {
   })
 }
 
-// Returns each date once, in order, except that the map's is last.
-fn dates_used(figure_dates: [Date], map_date: Date) -> List<Date> {
-  claim result.last() == map_date
-  claim every date in result { date == map_date or figure_dates.has(date) }
-  claim every date in figure_dates { result.has(date) }
-
-  Set.of(figure_dates).keys().filter(date => date != map_date).sorted() + [map_date]
-}
-
-fn fetch_lists(surveyor: Geography, dates: [Date]) -> List<Map<register.Code, Text>> {
-  claim if succeeds {
-    result.size == dates.size and every i, date in dates {
-      any Geography.districts(_, on) returned listed { on == date and identical(listed, result[i]) }
-    }
-  }
-
-  tasks.map(dates, max_tasks: service.max_calls, date => surveyor.districts(date) catch e {
-    fail Failure(:not_fetched, "can't get the districts of {date} from the geography service: {e}")
-  })
-}
-
-// Returns the register from the first of these dates to the last, checked against each date's list
-// of districts, and one for each year that they skip. If a district was renamed, its name is that
-// of the map's date. Also returns the renamings, which may hide changes that the register lacks.
-fn fetch_register(
-  surveyor: Geography,
-  figure_dates: [Date],
-  map_date: Date,
-) -> (Register, List<Renaming>) {
-  // **Every date is checked,** against its own list. The map's is last, so its names are kept.
-  claim if succeeds {
-    every date in figure_dates + [map_date] {
-      any Register.take_names(_, checked, _) returned _ { checked == date }
-    }
-  }
-
-  claim if succeeds {
-    last Register.take_names(_, checked, _) returned _ and checked == map_date
-  }
-
-  claim before Register.take_names(_, date, names) {
-    any Geography.districts(_, on) returned listed { on == date and identical(listed, names) }
-  }
-
-  // The end of each year that the dates skip is checked too, but no name is taken from its list.
-  claim if succeeds {
-    every date in renamings.skipped_year_ends(figure_dates + [map_date]) {
-      any Register.check_codes(_, checked, names) returned _ {
-        checked == date
-          and any Geography.districts(_, on) returned listed {
-            on == date and identical(listed, names)
-          }
-      }
-    }
-  }
-
-  claim before Register.take_names(_, date, _) { date == map_date or figure_dates.has(date) }
-
-  // The changes are those from the earliest of the dates to the latest. Any more would make groups
-  // larger than they have to be.
-  claim before register.replay(start, _, transfers) {
-    any Geography.transfers(_, after, through) returned fetched {
-      after == start
-        and fetched == transfers
-        and (every date in figure_dates + [map_date] { after <= date <= through })
-        and (figure_dates + [map_date]).has(after)
-        and (figure_dates + [map_date]).has(through)
-    }
-  }
-
-  // **Names are checked in every year,** from the earliest date that's used to the latest.
-  claim before renamings.find(compared, _, _) {
-    used = figure_dates + [map_date]
-    every year: time.Year {
-      if (any date in used { date.year <= year }) and (any date in used { date.year >= year }) {
-        any date in compared { date.year == year }
-      }
-    }
-  }
-
-  // Names are compared on just those dates, by their own lists and the register's changes.
-  claim if succeeds {
-    any renamings.find returned found { found == result.1 }
-  }
-
-  claim before renamings.find(compared, names, changes) {
-    used = figure_dates + [map_date]
-    (every date: Date {
-      compared.has(date) == (used.has(date) or renamings.ends_skipped_year(date, used))
-    })
-      and names.size == compared.size
-      and (every i, date in compared {
-        any Geography.districts(_, on) returned listed {
-          on == date and identical(listed, names[i])
-        }
-      })
-      and register.replay(transfers: changes) returned _
-  }
-
-  dates = dates_used(figure_dates, map_date)
-  year_ends = renamings.skipped_year_ends(figure_dates + [map_date])
-  lists = fetch_lists(surveyor, dates)
-  year_end_lists = fetch_lists(surveyor, year_ends)
-
-  first = dates.find_min_by(date => date) else panic("the map has a date")
-  last = dates.max() else panic("the map has a date")
-  transfers = surveyor.transfers(dates[first], last) catch e {
-    fail Failure(:not_fetched, "can't get the boundary changes from the geography service: {e}")
-  }
-
-  {
-    var history = register.replay(dates[first], Set.of(lists[first].keys()), transfers)
-    for i, date in dates {
-      invariant every done in dates[..i] {
-        any Register.take_names(_, checked, _) returned _ { checked == done }
-      }
-
-      invariant if i > 0 {
-        last Register.take_names(_, checked, _) returned _ and checked == dates[i - 1]
-      }
-
-      history.take_names(date, lists[i])
-    }
-
-    for i, date in year_ends {
-      invariant every k in 0..i {
-        any Register.check_codes(_, checked, names) returned _ {
-          checked == year_ends[k] and identical(names, year_end_lists[k])
-        }
-      }
-
-      history.check_codes(date, year_end_lists[i])
-    }
-
-    (history, renamings.find(dates + year_ends, lists + year_end_lists, transfers))
-  } catch e {
-    reason = system.unquoted_line(e.message())
-    fail Failure(:contradiction, "the register of boundary changes doesn't add up: {reason}")
-  }
-}
-
 // Fails at the first code that no district has on the map's date.
 fn check_chosen(history: Register, codes: Set<Text>, map_date: Date) {
   claim succeeds == every code in codes {
@@ -320,7 +180,7 @@ claim never uses files except [io.save_or_print]
 fn run(options: Options) {
   // **No table after an error.** Nothing is written until the whole table is ready.
   claim before io.save_or_print(_, _) {
-    fetch_years returned _ and fetch_register returned _ and make_table returned _
+    fetch_years returned _ and boundaries.fetch returned _ and make_table returned _
   }
 
   claim if succeeds { io.save_or_print returned _ }
@@ -329,7 +189,7 @@ fn run(options: Options) {
   // **No renaming passes in silence.** Each gets its warning, once the table is written.
   claim before warn(_) { io.save_or_print returned _ }
   claim if succeeds {
-    any fetch_register returned fetched {
+    any boundaries.fetch returned fetched {
       every renaming in fetched.1 { warn(renaming) called }
     }
   }
@@ -340,7 +200,7 @@ fn run(options: Options) {
     identical(chosen, options)
       and (style.method is :estimate) == options.estimate
       and style.scale == options.scale
-      and any fetch_register(_, dates, map_date) returned fetched {
+      and any boundaries.fetch(_, dates, map_date) returned fetched {
         fetched.0 == history
           and map_date == style.map_date
           and (if options.map_date is some(asked) {
@@ -371,7 +231,7 @@ fn run(options: Options) {
   years = fetch_years(publisher, options)
   dates = years.map(year => year.counts.boundaries_on) + years.map(year => year.bases.boundaries_on)
   map_date = options.map_date else dates.max() else panic("there's at least one year")
-  (history, renamed) = fetch_register(surveyor, dates, map_date)
+  (history, renamed) = boundaries.fetch(surveyor, dates, map_date)
   only = options.chosen_codes()
   if only is some(codes) { check_chosen(history, codes, map_date) }
 

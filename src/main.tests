@@ -428,6 +428,14 @@ test "a list that's only needed for its names has to be fetched too" {
   })
 }
 
+test "a failure on a date that's used is reported before a quicker one on a year's end" {
+  with_services(() => {
+    set_peer_behavior("geography", Behavior { path: "/districts?on=2015-01-01", response: :stall })
+    run = run_command("{both_years} --map-date 2031-01-01")
+    expect run.exit_code == 3 and run.stderr.contains("can't get the districts of 2015-01-01")
+  })
+}
+
 test "a year with an empty list of figures is an error too" {
   with_services(() => {
     set_peer_behavior("statistics", Behavior {

@@ -17,6 +17,9 @@ pub type Weight = Fraction where 0 <= it <= 1
 // the code `to` from then on.
 pub data Transfer { date: Date, from: Code, to: Code, weight: Weight? = none }
 
+// The official list of a date's districts, with the name for each code.
+pub data Listing { date: Date, names: Map<Code, Text> }
+
 // `to` is a position in `Register.districts`.
 pub data Link { to: Size, weight: Weight? }
 

@@ -1,7 +1,7 @@
 // Finds the codes whose names change with no boundary change recorded. Each may just have been
 // renamed, but an unrecorded swap or reuse of a code looks the same, so the user has to check.
 import time { Date }
-import ./register { Code, Transfer }
+import ./register { Code, Listing, Transfer }
 
 pub data Renaming { code: Code, earlier: Date, old_name: Text, later: Date, new_name: Text }
 
@@ -61,85 +61,77 @@ pub spec fn is_unexplained(
     and not has_change(renaming.code, renaming.earlier, renaming.later, transfers)
 }
 
-// Its dates are neighbors among `dates`, and their lists show it to be unexplained.
-pub spec fn needs_check(
-  renaming: Renaming,
-  dates: [Date],
-  lists: [Map<Code, Text>],
-  transfers: [Transfer],
-) -> Bool {
-  lists.size == dates.size
-    and dates.find(renaming.earlier) is some(i)
-    and dates.find(renaming.later) is some(j)
-    and renaming.earlier < renaming.later
-    and not (any date in dates { renaming.earlier < date < renaming.later })
-    and is_unexplained(renaming, lists[i], lists[j], transfers)
+pub spec fn has_date(listings: [Listing], date: Date) -> Bool {
+  any listing in listings { listing.date == date }
 }
 
-// `lists` has the names on each of the dates, which may be in any order. The result is in order of
-// code, and then of date.
-pub fn find(dates: [Date], lists: [Map<Code, Text>], transfers: [Transfer]) -> List<Renaming> {
-  require lists.size == dates.size
-  require every j in 0..dates.size {
-    every i in 0..j { dates[i] != dates[j] }
+// Its dates are neighbors among the listings', and their names show it to be unexplained.
+pub spec fn needs_check(renaming: Renaming, listings: [Listing], transfers: [Transfer]) -> Bool {
+  listings.find_where(listing => listing.date == renaming.earlier) is some(i)
+    and listings.find_where(listing => listing.date == renaming.later) is some(j)
+    and renaming.earlier < renaming.later
+    and not (any listing in listings { renaming.earlier < listing.date < renaming.later })
+    and is_unexplained(renaming, listings[i].names, listings[j].names, transfers)
+}
+
+// The listings may be in any order. The result is in order of code, and then of date.
+pub fn find(listings: [Listing], transfers: [Transfer]) -> List<Renaming> {
+  require every j in 0..listings.size {
+    every i in 0..j { listings[i].date != listings[j].date }
   }
 
   // **None passes in silence,** and none is made up.
   claim every renaming: Renaming {
-    result.has(renaming) == needs_check(renaming, dates, lists, transfers)
+    result.has(renaming) == needs_check(renaming, listings, transfers)
   }
 
+  dates = listings.map(listing => listing.date)
   var found = List<Renaming>()
-  for at, earlier in dates {
+  for at, earlier in listings {
     invariant every renaming: Renaming {
       found.has(renaming)
-        == (dates[..at].has(renaming.earlier) and needs_check(renaming, dates, lists, transfers))
+        == (has_date(listings[..at], renaming.earlier)
+          and needs_check(renaming, listings, transfers))
     }
 
-    later = dates.filter(date => date > earlier).min() else continue
+    later = dates.filter(date => date > earlier.date).min() else continue
     next = dates.find(later) else panic("it's one of the dates")
-    found.append(between(earlier, lists[at], later, lists[next], transfers))
+    found.append(between(earlier, listings[next], transfers))
   }
 
   found.sort_by(renaming => (renaming.code[..], renaming.earlier))
   found
 }
 
-fn between(
-  earlier: Date,
-  old_names: Map<Code, Text>,
-  later: Date,
-  new_names: Map<Code, Text>,
-  transfers: [Transfer],
-) -> List<Renaming> {
+fn between(earlier: Listing, later: Listing, transfers: [Transfer]) -> List<Renaming> {
   claim every renaming: Renaming {
     result.has(renaming)
-      == (renaming.earlier == earlier
-        and renaming.later == later
-        and is_unexplained(renaming, old_names, new_names, transfers))
+      == (renaming.earlier == earlier.date
+        and renaming.later == later.date
+        and is_unexplained(renaming, earlier.names, later.names, transfers))
   }
 
   var changed = Set<Code>()
   for at, transfer in transfers {
     invariant every code: Code {
-      changed.has(code) == has_change(code, earlier, later, transfers[..at])
+      changed.has(code) == has_change(code, earlier.date, later.date, transfers[..at])
     }
 
-    if earlier < transfer.date <= later { changed.add(transfer.from) }
+    if earlier.date < transfer.date <= later.date { changed.add(transfer.from) }
   }
 
   var found = List<Renaming>()
-  for code, old_name in old_names {
+  for code, old_name in earlier.names {
     invariant every renaming: Renaming {
       found.has(renaming)
         == (not _rest.has(renaming.code)
-          and renaming.earlier == earlier
-          and renaming.later == later
-          and is_unexplained(renaming, old_names, new_names, transfers))
+          and renaming.earlier == earlier.date
+          and renaming.later == later.date
+          and is_unexplained(renaming, earlier.names, later.names, transfers))
     }
 
-    if new_names.get(code) is some(new_name) and new_name != old_name and not changed.has(code) {
-      found.push(Renaming { code, earlier, old_name, later, new_name })
+    if later.names.get(code) is some(new_name) and new_name != old_name and not changed.has(code) {
+      found.push(Renaming { code, earlier: earlier.date, old_name, later: later.date, new_name })
     }
   }
 
