@@ -1,15 +1,12 @@
 // These tests run the whole command on counties that are written out in full. Each has figures for
 // every year, on the boundaries of that year's last day.
 import csv
-import json { Json }
-import server/scenarios {
-  CommandResult, FakeResponse, PeerRequest, Peers, peer_address, run_command,
-}
-import ./main
+import server/scenarios { CommandResult, FakeResponse, PeerRequest, Peers }
+import ./fakes
 
 with scenarios
 
-data Place is Json {
+data Place {
   code: Text,
   name: Text,
   homes: Int = 101,
@@ -19,7 +16,7 @@ data Place is Json {
   written: Map<Text, Text> = Map(),  // for a series, its figure's fields after the code, as JSON
 }
 
-// A change is written as "2016-04-01 A B", or with a weight as "2016-04-01 A B 0.25".
+// `changes` are written as `fakes.changes_page` reads them.
 data County {
   earlier: List<Place>,
   later: List<Place>,
@@ -33,24 +30,10 @@ fn County.places(self, list: Str, year: Str) -> List<Place> {
   (if year < @later_from { @earlier } else { @later }).filter(place => not place.left_out.has(list))
 }
 
-fn County.figures_page(self, series: Str, year: Str) -> Text {
-  rows = @places(series, year).map(place => {
-    start = `{"code":"` + place.code + `",`
-    if place.written.get(series) is some(fields) { return "{start}{fields}\}" }
-    if place.withheld == series { return start + `"withheld":true}` }
-    count = if series == "homes" { place.homes } else { place.people }
-    start + `"count":` + "{count}\}"
-  })
-
-  `{"boundaries_on":"` + year + `-12-31","figures":[` + rows.join(",") + "]\}"
-}
-
-data ChangeRow is Json { date: Text, from: Text, to: Text, weight: F64? }
-
-fn change_row(change: Str) -> ChangeRow {
-  words = change.words().list()
-  weight = words.get(3).map(word => word.to_float() else panic("that's a weight"))
-  ChangeRow { date: words[0], from: words[1], to: words[2], weight }
+fn Place.figure(self, series: Str) -> Text {
+  if @written.get(series) is some(fields) { return fakes.figure_with(@code, [fields]) }
+  if @withheld == series { return fakes.withheld(@code) }
+  fakes.published(@code, if series == "homes" { @homes } else { @people })
 }
 
 shared type Services { county: County }
@@ -59,11 +42,16 @@ Services is Peers {
   fn respond(edit self, request: PeerRequest) -> FakeResponse {
     query = request.query
     body = match request.route {
-      ["GET", "figures"] => @county.figures_page(query["series"], query["year"])
-      ["GET", "districts"] =>
-        `{"districts":` + json.encode(@county.places("districts", query["on"][..4])) + "\}"
-      ["GET", "changes"] =>
-        `{"changes":` + json.encode(@county.changes.map(change => change_row(change))) + "\}"
+      ["GET", "figures"] => {
+        (series, year) = (query["series"], query["year"])
+        figures = @county.places(series, year).map(place => place.figure(series))
+        fakes.figures_page("{year}-12-31", figures)
+      }
+      ["GET", "districts"] => {
+        places = @county.places("districts", query["on"][..4])
+        fakes.districts_page(places.map(place => (place.code, place.name)))
+      }
+      ["GET", "changes"] => fakes.changes_page(@county.changes)
       else => return FakeResponse { status: 404 }
     }
 
@@ -72,18 +60,7 @@ Services is Peers {
 }
 
 fn County.run(self, flags: Str = "") -> CommandResult {
-  var result = CommandResult {}
-  with Peers = Services { county: self } {
-    variables: [Str] = [
-      "STATISTICS_URL={peer_address("statistics")}",
-      "GEOGRAPHY_URL={peer_address("geography")}",
-    ]
-    scenarios.run(main.main, autostart: false, settings: variables, () => {
-      result = run_command("homes {@years} {flags}")
-    })
-  }
-
-  result
+  with Peers = Services { county: self } { fakes.run_once("homes {@years} {flags}") }
 }
 
 // The cells of the table's rows for 2015.

@@ -3,6 +3,7 @@ import server/scenarios {
   Behavior, CommandResult, FakeResponse, PeerRequest, Peers, checkpoint, peer_address, read_file,
   run_command, set_peer, set_peer_behavior,
 }
+import ./fakes { changes_page, districts_page, figures_page, published, with_services, withheld }
 
 with scenarios
 
@@ -16,9 +17,10 @@ shared type Services {}
 Services is Peers {
   fn respond(edit self, request: PeerRequest) -> FakeResponse {
     body = match (request.peer, request.route) {
-      ("statistics", ["GET", "figures"]) => figures_page(request.query)
+      ("statistics", ["GET", "figures"]) =>
+        figures_of(request.query["series"], request.query["year"])
       ("geography", ["GET", "districts"]) => districts_on(request.query["on"])
-      ("geography", ["GET", "changes"]) => changes_page(request.query.get("page") else "")
+      ("geography", ["GET", "changes"]) => changes_on(request.query.get("page"))
       else => none
     }
 
@@ -28,47 +30,33 @@ Services is Peers {
 
 with Peers = Services {}
 
-fn figures_page(query: Map<Text, Text>) -> Text? {
-  (date, rows) = match (query["series"][..], query["year"][..]) {
+fn figures_of(series: Str, year: Str) -> Text? {
+  match (series, year) {
     ("homes", "2015") =>
-      ("2015-01-01", `{"code":"A","count":10},{"code":"B","count":20},{"code":"C","count":7}`)
+      figures_page("2015-01-01", [published("A", 10), published("B", 20), published("C", 7)])
     ("homes", "2016") =>
-      ("2016-01-01", `{"code":"M","count":40},{"code":"A","count":6},{"code":"W","withheld":true}`)
+      figures_page("2016-01-01", [published("M", 40), published("A", 6), withheld("W")])
     ("population", _) =>
-      ("2016-01-01", `{"code":"M","count":4000},{"code":"A","count":600},{"code":"W","count":400}`)
-    else => return none
+      figures_page("2016-01-01", [published("M", 4000), published("A", 600), published("W", 400)])
+    else => none
   }
-
-  `{"boundaries_on":"` + date + `","figures":[` + rows + "]\}"
 }
 
 fn districts_on(date: Str) -> Text? {
   if date == "2030-12-31" { return none }  // This list has been lost.
-  rows = if date < "2016-01-01" {
-    `{"code":"A","name":"Ash"},{"code":"B","name":"Birch"},{"code":"C","name":"Cedar"}`
+  if date < "2016-01-01" {
+    districts_page([("A", "Ash"), ("B", "Birch"), ("C", "Cedar")])
   } else {
-    `{"code":"M","name":"Moor"},{"code":"A","name":"East"},{"code":"W","name":"West"}`
-  }
-
-  `{"districts":[` + rows + "]\}"
-}
-
-fn changes_page(page: Str) -> Text {
-  if page == "" {
-    `{"next":"2","changes":[{"date":"2016-01-01","from":"C","to":"W","weight":0.4},`
-      + `{"date":"2016-01-01","from":"A","to":"M"}]}`
-  } else {
-    `{"changes":[{"date":"2016-01-01","from":"B","to":"M"},`
-      + `{"date":"2016-01-01","from":"C","to":"A","weight":0.6}]}`
+    districts_page([("M", "Moor"), ("A", "East"), ("W", "West")])
   }
 }
 
-fn with_services(scene: fn()) {
-  variables: [Str] = [
-    "STATISTICS_URL={peer_address("statistics")}",
-    "GEOGRAPHY_URL={peer_address("geography")}",
-  ]
-  scenarios.run(main, autostart: false, settings: variables, files: [("old.csv", "old")], scene)
+fn changes_on(page: Str?) -> Text {
+  if page is none {
+    changes_page(["2016-01-01 C W 0.4", "2016-01-01 A M"], next: "2")
+  } else {
+    changes_page(["2016-01-01 B M", "2016-01-01 C A 0.6"])
+  }
 }
 
 // ## Tests
@@ -361,7 +349,7 @@ test "the first code that isn't on the map is named, and there's no table" {
 
 test "a contradiction is refused even if it's in a district that wasn't chosen" {
   with_services(() => {
-    body = `{"boundaries_on":"2016-01-01","figures":[{"code":"B","count":1}]}`
+    body = figures_page("2016-01-01", [published("B", 1)])
     set_peer_behavior("statistics", Behavior { body })
     run = run_command("{both_years} --only W")
     expect run.exit_code == 1 and run == run_command(both_years)
@@ -438,10 +426,7 @@ test "a failure on a date that's used is reported before a quicker one on a year
 
 test "a year with an empty list of figures is an error too" {
   with_services(() => {
-    set_peer_behavior("statistics", Behavior {
-      body: `{"boundaries_on":"2016-01-01","figures":[]}`,
-    })
-
+    set_peer_behavior("statistics", Behavior { body: figures_page("2016-01-01", []) })
     expect refusal(3).ends_with("from the statistics service: it lists none")
   })
 }
@@ -481,7 +466,7 @@ test "four calls are made at once, and no more" {
 
 test "a register that has lost its changes is caught by the lists of districts" {
   with_services(() => {
-    set_peer_behavior("geography", Behavior { path: "/changes", body: `{"changes":[]}` })
+    set_peer_behavior("geography", Behavior { path: "/changes", body: changes_page([]) })
     expect refusal(1)
       == "oldfigures: the register of boundary changes doesn't add up: "
         + "M is listed on 2016-01-01, but by the recorded changes it didn't exist then"
@@ -497,12 +482,7 @@ test "each contradiction in the changes is explained" {
       ("C A 0.5,C W 0.25", "the weights for C on 2016-01-01 add up to 0.75, not 1"),
       ("A M 1,C A 0.6,C W 0.4", "B isn't listed on 2016-01-01, but no change has ended it"),
     )
-    rows = moves.split(',').map(move => {
-      [from, to, weight] = move.words().list() else panic("a move has three words")
-      `{"date":"2016-01-01","from":"` + from + `","to":"` + to + `","weight":` + weight + "\}"
-    })
-
-    body = `{"changes":[` + rows.join(",") + "]\}"
+    body = changes_page(moves.split(',').map(move => "2016-01-01 {move}"))
     set_peer_behavior("geography", Behavior { path: "/changes", body })
     expect refusal(1) == "oldfigures: the register of boundary changes doesn't add up: {reason}"
   })
@@ -510,14 +490,14 @@ test "each contradiction in the changes is explained" {
 
 test "a reply that can't be right is explained" {
   with_services(() => {
-    set_peer_behavior("geography", Behavior { path: "/districts", body: `{"districts":[]}` })
+    set_peer_behavior("geography", Behavior { path: "/districts", body: districts_page([]) })
     expect refusal(3).ends_with("from the geography service: it lists none")
   })
 }
 
 test "a figure for a district that didn't exist on its date is refused" {
   with_services(() => {
-    body = `{"boundaries_on":"2016-01-01","figures":[{"code":"B","count":1}]}`
+    body = figures_page("2016-01-01", [published("B", 1)])
     set_peer_behavior("statistics", Behavior { body })
     expect refusal(1)
       == "oldfigures: homes for 2015 has a figure for B, but no district had that code on 2016-01-01"

@@ -2,11 +2,9 @@
 // that the districts are made of, and how many homes were built on each. Fake services publish what
 // an agency would, so the program has to choose its own dates, and fetch its own register.
 import csv
-import server/scenarios {
-  CommandResult, FakeResponse, PeerRequest, Peers, peer_address, run_command,
-}
+import server/scenarios { CommandResult, FakeResponse, PeerRequest, Peers }
 import ./areas { Method }
-import ./main
+import ./fakes
 
 with scenarios
 
@@ -74,19 +72,13 @@ fn World.edition(self, series: Series, year: Int) -> Edition {
 
 // ## What the services publish
 
-fn object(fields: [Text]) -> Text { "\{{fields.join(",")}\}" }
-fn text_field(name: Str, value: Str) -> Text { "\"{name}\":\"{value}\"" }
-fn list_field(name: Str, rows: [Text]) -> Text { "\"{name}\":[{rows.join(",")}]" }
-
 // A district is usually renamed each year, so that a name shows which date's list it came from.
 fn World.name_of(self, code: Str, era: Int) -> Text {
   if @undated.has(era) { "Old {code}" } else { "{code} of {2015 + era}" }
 }
 
 fn World.districts_page(self, codes: [Text], era: Int) -> Text {
-  rows =
-    codes.map(code => object([text_field("code", code), text_field("name", @name_of(code, era))]))
-  object([list_field("districts", rows)])
+  fakes.districts_page(codes.map(code => (code, @name_of(code, era))))
 }
 
 fn World.changes_page(self, after: Str, through: Str) -> Text {
@@ -97,18 +89,13 @@ fn World.changes_page(self, after: Str, through: Str) -> Text {
     for from in @codes(era) {
       if @keeps_its_land(era, from) { continue }
       for to in @codes(era + 1).filter(code => @weight(era, from, code) > 0.0) {
-        var fields: List<Text> = [
-          text_field("date", date),
-          text_field("from", from),
-          text_field("to", to),
-        ]
-        if @unweighted != era { fields.push("\"weight\":{@weight(era, from, to)}") }
-        rows.push(object(fields))
+        weight: Text = if @unweighted == era { "" } else { "{@weight(era, from, to)}" }
+        rows.push("{date} {from} {to} {weight}")
       }
     }
   }
 
-  object([list_field("changes", rows.reversed())])
+  fakes.changes_page(rows.reversed())
 }
 
 fn World.figures_page(self, series: Series, year: Int) -> Text {
@@ -116,22 +103,16 @@ fn World.figures_page(self, series: Series, year: Int) -> Text {
   var rows = List<Text>()
   for code in @codes(edition.era) {
     if edition.left_out?.name == code { continue }
-    figure = if edition.withheld?.name == code {
-      "\"withheld\":true"
-    } else {
-      "\"count\":{amount(@district(edition.era, code), series, year)}"
-    }
-
-    rows.push(object([text_field("code", code), figure]))
+    count = amount(@district(edition.era, code), series, year)
+    is_withheld = edition.withheld?.name == code
+    rows.push(if is_withheld { fakes.withheld(code) } else { fakes.published(code, count) })
   }
 
   // An empty list would be a year that isn't published, so a world's only district just has no
   // count.
-  if rows.is_empty() {
-    rows.push(object([text_field("code", @codes(edition.era)[0])]))
-  }
+  if rows.is_empty() { rows.push(fakes.figure_with(@codes(edition.era)[0], [])) }
 
-  object([text_field("boundaries_on", first_day(edition.era)), list_field("figures", rows)])
+  fakes.figures_page(first_day(edition.era), rows)
 }
 
 // In the era `stray`, the list of districts has one that no change accounts for.
@@ -162,19 +143,7 @@ Agency is Peers {
 fn World.run(self, flags: Str, stray: Era? = none) -> CommandResult {
   var command = "homes --per people --from {first_year} --to {first_year + @years.size - 1} {flags}"
   if @asked_era is some(era) { command.add(" --map-date {first_day(era)}") }
-
-  var result = CommandResult {}
-  with Peers = Agency { world: self, stray } {
-    variables: [Str] = [
-      "STATISTICS_URL={peer_address("statistics")}",
-      "GEOGRAPHY_URL={peer_address("geography")}",
-    ]
-    scenarios.run(main.main, autostart: false, settings: variables, () => {
-      result = run_command(command)
-    })
-  }
-
-  result
+  with Peers = Agency { world: self, stray } { fakes.run_once(command) }
 }
 
 data Row {
