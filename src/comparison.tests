@@ -1,4 +1,4 @@
-import ./helpers { county, history, new_year, plain_style, year_of }
+import ./helpers { history, new_year, plain_style, sample_register, year_of }
 
 // The table's rows below its header.
 fn rows_of(
@@ -6,7 +6,7 @@ fn rows_of(
   withheld_max: WithheldMax? = none,
   style: Style = plain_style(),
 ) -> List<List<Text>> {
-  copy csv.rows(csv_table(county(), years, style, withheld_max), ',')[1..]
+  copy csv.rows(csv_table(sample_register(), years, style, withheld_max), ',')[1..]
 }
 
 // Moor's footnote, given its own homes and people for each year from 2016.
@@ -25,7 +25,7 @@ test "a period's rate comes from its sums, and a negative is a plain number" {
     year_of(2017, "M=9 E=5 W=5", "M=1000 E=100 W=100"),
     year_of(2018, "M=50 E=5 W=5", "M=1000 E=100 W=100"),
   ]
-  expect csv_table(county(), years, plain_style(), none) == """
+  expect csv_table(sample_register(), years, plain_style(), none) == """
     area,name,districts,count_before,base_before,rate_before,count_after,base_after,rate_after,change,percent,change_low,change_high,direction,status,footnote
     group E,East and West,E W,9,600,15.00,20,400,50.00,35.00,233.33,35.00,35.00,up,exact,"Combines 2 districts, to cover the same land every year."
     M,Moor,M,15,500,30.00,59,2000,29.50,-0.50,-1.67,-0.50,-0.50,down,exact,
@@ -38,14 +38,18 @@ test "each district can have a row, with its area's cells" {
     year_of(2015, "A=1 B=9 C=8", "A=100 B=300 C=400"),
     year_of(2016, "M=5 E=1 W=0", "M=100 E=100 W=100"),
   ]
-  expect csv_table(county(), years, Style { ..plain_style(), by_district: true, scale: 100 }, none)
-    == """
-      district,name,area,area_count_before,area_base_before,rate_before,area_count_after,area_base_after,rate_after,change,percent,change_low,change_high,direction,status,footnote
-      E,East,group E,8,400,2.00,1,200,0.50,-1.50,-75.00,-1.50,-1.50,down,exact,"Combines 2 districts, to cover the same land every year."
-      W,West,group E,8,400,2.00,1,200,0.50,-1.50,-75.00,-1.50,-1.50,down,exact,"Combines 2 districts, to cover the same land every year."
-      M,Moor,M,10,400,2.50,5,100,5.00,2.50,100.00,2.50,2.50,up,exact,
+  expect csv_table(
+    sample_register(),
+    years,
+    Style { ..plain_style(), by_district: true, scale: 100 },
+    none,
+  ) == """
+    district,name,area,area_count_before,area_base_before,rate_before,area_count_after,area_base_after,rate_after,change,percent,change_low,change_high,direction,status,footnote
+    E,East,group E,8,400,2.00,1,200,0.50,-1.50,-75.00,-1.50,-1.50,down,exact,"Combines 2 districts, to cover the same land every year."
+    W,West,group E,8,400,2.00,1,200,0.50,-1.50,-75.00,-1.50,-1.50,down,exact,"Combines 2 districts, to cover the same land every year."
+    M,Moor,M,10,400,2.50,5,100,5.00,2.50,100.00,2.50,2.50,up,exact,
 
-      """
+    """
 }
 
 test "a row is incomplete if any year is, or else estimated if any is" {
@@ -114,8 +118,8 @@ test "the country's row is never estimated, and is the same in every kind of tab
     year_of(2016, "M=5 E=1 W=0", "M=100 E=100 W=100"),
   ]
   style = Style { ..plain_style(), method: each(:group, :estimate), by_district: each(false, true) }
-  expect csv_table(county(), years, style, none, has_total: true)
-    == csv_table(county(), years, style, none)
+  expect csv_table(sample_register(), years, style, none, has_total: true)
+    == csv_table(sample_register(), years, style, none)
       + "all districts,All districts,,18,800,22.50,6,300,20.00,-2.50,-11.11,-2.50,-2.50,down,exact,\n"
 }
 

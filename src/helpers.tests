@@ -25,7 +25,7 @@ pub fn history(codes: Str, lines: [Str]) -> Register {
 }
 
 // Ash and Birch merge into Moor, and Cedar splits into East and West.
-pub fn county() -> Register {
+pub fn sample_register() -> Register {
   var register = history("A B C", ["2016 A M", "2016 B M", "2016 C E 0.75", "2016 C W 0.25"])
   register.take_names(new_year(2015), Map.of_pairs([("A", "Ash"), ("B", "Birch"), ("C", "Cedar")]))
   register.take_names(new_year(2016), Map.of_pairs([("M", "Moor"), ("E", "East"), ("W", "West")]))

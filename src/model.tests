@@ -140,6 +140,10 @@ Agency is Peers {
   }
 }
 
+fn Method.flag(self) -> Text {
+  if self is :estimate { "--estimate" } else { "" }
+}
+
 fn World.run(self, flags: Str, stray: Era? = none) -> CommandResult {
   var command = "homes --per people --from {first_year} --to {first_year + @years.size - 1} {flags}"
   if @asked_era is some(era) { command.add(" --map-date {first_day(era)}") }
@@ -164,7 +168,7 @@ fn Row.total(self, series: Series) -> Int? {
 }
 
 fn World.rows(self, method: Method) -> List<Row> {
-  run = @run(if method is :estimate { "--estimate" } else { "" })
+  run = @run(method.flag())
   expect run.exit_code == 0 and run.stderr.ends_with("districts on {first_day(@map_era())}\n")
   csv.decode<Row>(run.stdout, ',')
 }
@@ -356,7 +360,7 @@ test "each source adds less than one to an estimate's rounding" (any_world: Worl
 }
 
 test "with --by-district, each district has its own name and its area's rows" (world: World) {
-  flag = each("", "--estimate")
+  flag = each(Method.all).flag()
   var expected = List<List<Text>>()
   by_area = csv.rows(world.run(flag).stdout, ',')[1..]
   for rows in by_area.chunks(world.years.size) {
@@ -372,7 +376,7 @@ test "with --by-district, each district has its own name and its area's rows" (w
 }
 
 test "each new name with no change recorded gets a warning, and nothing else does" (world: World) {
-  run = world.run(each("", "--estimate"))
+  run = world.run(each(Method.all).flag())
   map_line = "oldfigures: the table is for a map of the districts on {first_day(world.map_era())}\n"
   expect run.exit_code == 0
   expect run.stderr == (world.warnings() + [map_line]).join("\n")
@@ -570,10 +574,7 @@ test "a comparison follows from the yearly table and the weights" (
 ) {
   world = any_world.for_comparing(years, count, year_with_gaps % 16)
   limit: Int? = if has_limit { 7 } else { none }
-  run = world.compare(
-    (if method is :estimate { "--estimate" } else { "" })
-      + (if has_limit { " --withheld-max 7" } else { "" })
-  )
+  run = world.compare(method.flag() + (if has_limit { " --withheld-max 7" } else { "" }))
   rows = csv.decode<ComparedRow>(run.stdout, ',')
 
   // The figures of a year between the periods have no say in the areas, the map or the warnings.
@@ -627,7 +628,7 @@ test "publishing every count bears out the bounds and directions" (
     limit = max(limit, amount(world.district(year.homes.era, code.name), :homes, first_year + y))
   }
 
-  flags = if method is :estimate { "--total --estimate" } else { "--total" }
+  flags = "--total {method.flag()}"
   stated = csv.decode<ComparedRow>(world.compare("{flags} --withheld-max {limit}").stdout, ',')
   truths = csv.decode<ComparedRow>(published.compare(flags).stdout, ',')
   expect stated.map(row => row.districts) == truths.map(row => row.districts)
@@ -660,7 +661,7 @@ test "--only keeps just the chosen districts' rows, unchanged, and every warning
   by_district: Bool,
   is_compared: Bool,
 ) {
-  var flags: Text = if method is :estimate { "--estimate" } else { "" }
+  var flags = method.flag()
   if by_district { flags.add(" --by-district") }
   var used = copy world
   if is_compared and world.years.size > 1 {
@@ -701,8 +702,7 @@ test "the chosen districts add up their areas, and allow for a withheld figure o
   length = count / 2
   if count % 2 == 1 { world.years[length] = world.years[0] }  // So both tables have the same areas.
 
-  var flags = "--only {world.picked_codes(picks).join(",")}"
-  if method is :estimate { flags.add(" --estimate") }
+  flags = "--only {world.picked_codes(picks).join(",")} {method.flag()}"
   yearly = csv.decode<Row>(world.run(flags).stdout, ',')
   rows = csv.decode<ComparedRow>(world.compare("{flags} --total --withheld-max 7").stdout, ',')
   expect (rows.size - 2) * count == yearly.size
@@ -733,7 +733,7 @@ test "if every district is chosen, their row only begins differently from the co
 ) {
   var world = any_world.for_comparing(years, count, year_with_gaps % 16)
   world.asked_era = Era(world.map_era())
-  flags = "--total --withheld-max 7" + (if method is :estimate { " --estimate" } else { "" })
+  flags = "--total --withheld-max 7 {method.flag()}"
   whole = world.compare(flags).stdout
   (others, some(ending)) =
     whole.cut_text("all districts,All districts,,") else panic("there's a total")

@@ -1,8 +1,8 @@
-import ./helpers { county, history, new_year, plain_style, year_of }
+import ./helpers { history, new_year, plain_style, sample_register, year_of }
 
 // The table's rows below its header, with bars between the cells.
 fn rows_of(years: [Year], style: Style = plain_style()) -> List<Text> {
-  csv.rows(csv_table(county(), years, style), ',')[1..].map(row => row.join("|"))
+  csv.rows(csv_table(sample_register(), years, style), ',')[1..].map(row => row.join("|"))
 }
 
 test "each area has a row for each year, and a rate isn't an average of rates" {
