@@ -70,6 +70,23 @@ fn County.first_rows(self, flags: Str = "") -> List<List<Text>> {
   csv.rows(run.stdout, ',').filter(row => row[3] == "2015")
 }
 
+// Each row's area, and then its cells from `count_before` to `status`.
+fn County.compared(self, flags: Str, length: Int = 1) -> List<Text> {
+  run = @run("--compare {length} {flags}")
+  expect run.exit_code == 0
+  csv.rows(run.stdout, ',')[1..].map(row => "{row[0]}  {row[3..15].join(",")}")
+}
+
+fn place_with(code: Str, homes: Int, people: Int) -> Place {
+  Place { code, name: code, homes, people }
+}
+
+// The only district builds 5 homes in 2015, and 3 in each later year.
+fn ash_alone(name: Str = "Ash") -> County {
+  ash = Place { code: "A", name, homes: 5 }
+  County { earlier: [ash], later: [Place { ..ash, homes: 3 }] }
+}
+
 // ## Weights
 
 // Ash (A) splits into P1, P2 and so on, with a piece for each of these weights.
@@ -191,6 +208,10 @@ test "a swap between the periods keeps its table" {
   ]
 }
 
+test "a comparison gets the same warnings" {
+  expect swapped([]).run("--compare 1").stderr == swapped([]).run().stderr
+}
+
 test "there are no warnings without a table" {
   run = swapped([]).run("--out nowhere/new.csv")
   expect run.exit_code == 4 and not run.stderr.contains("check")
@@ -248,17 +269,6 @@ test "a split without weights is a group while one piece stays apart" {
 }
 
 // ## Comparing two periods
-
-// Each row's area, and then its cells from `count_before` to `status`.
-fn County.compared(self, flags: Str, length: Int = 1) -> List<Text> {
-  run = @run("--compare {length} {flags}")
-  expect run.exit_code == 0
-  csv.rows(run.stdout, ',')[1..].map(row => "{row[0]}  {row[3..15].join(",")}")
-}
-
-fn place_with(code: Str, homes: Int, people: Int) -> Place {
-  Place { code, name: code, homes, people }
-}
 
 test "a comparison copes with halves, zeros and gaps" {
   county = County {
@@ -332,11 +342,15 @@ test "small shares that all round down don't make a rise" {
   ]
 }
 
-test "a comparison gets the same warnings" {
-  expect swapped([]).run("--compare 1").stderr == swapped([]).run().stderr
-}
+// ## Choosing districts
 
-// ## The chosen districts together
+test "a code is matched as it's published, and one with a comma can't be chosen" {
+  places: List<Place> = [place_with("-Å", 1, 10), place_with("A,B", 2, 10)]
+  county = County { earlier: places, later: places }
+  expect county.first_rows("--only=-Å").map(row => row[0]) == ["'-Å"]
+  stderr = "oldfigures: --only: no district has the code A on 2016-12-31\n"
+  expect county.run("--only A,B") == CommandResult { exit_code: 2, stderr }
+}
 
 test "the chosen pieces of a split allow for its withheld figure once" {
   county = County {
@@ -421,14 +435,6 @@ test "a second --only adds to the first" {
     == CommandResult { exit_code: 2, stderr }
 }
 
-test "a code is matched as it's published, and one with a comma can't be chosen" {
-  places: List<Place> = [place_with("-Å", 1, 10), place_with("A,B", 2, 10)]
-  county = County { earlier: places, later: places }
-  expect county.first_rows("--only=-Å").map(row => row[0]) == ["'-Å"]
-  stderr = "oldfigures: --only: no district has the code A on 2016-12-31\n"
-  expect county.run("--only A,B") == CommandResult { exit_code: 2, stderr }
-}
-
 // ## Figures with other fields
 
 // Ash builds 100 homes in 2015, and one of its figures for 2016 has these fields after its code.
@@ -464,12 +470,6 @@ test "of two unknown fields, the first is named" {
 }
 
 // ## Which contradiction is reported
-
-// The only district builds 5 homes in 2015, and 3 in each later year.
-fn ash_alone(name: Str = "Ash") -> County {
-  ash = Place { code: "A", name, homes: 5 }
-  County { earlier: [ash], later: [Place { ..ash, homes: 3 }] }
-}
 
 test "a stray district is reported on a date that's used, before one that's skipped" {
   var county = County { ..ash_alone(), years: "--from 2015 --to 2017" }

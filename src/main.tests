@@ -15,20 +15,22 @@ with scenarios
 shared type Services {}
 
 Services is Peers {
-  fn respond(edit self, request: PeerRequest) -> FakeResponse {
-    body = match (request.peer, request.route) {
-      ("statistics", ["GET", "figures"]) =>
-        figures_of(request.query["series"], request.query["year"])
-      ("geography", ["GET", "districts"]) => districts_on(request.query["on"])
-      ("geography", ["GET", "changes"]) => changes_on(request.query.get("page"))
-      else => none
-    }
-
-    FakeResponse { body: body else return FakeResponse { status: 404 } }
-  }
+  fn respond(edit self, request: PeerRequest) -> FakeResponse { usual_response(request) }
 }
 
 with Peers = Services {}
+
+fn usual_response(request: PeerRequest) -> FakeResponse {
+  query = request.query
+  body = match (request.peer, request.route) {
+    ("statistics", ["GET", "figures"]) => figures_of(query["series"], query["year"])
+    ("geography", ["GET", "districts"]) => districts_on(query["on"])
+    ("geography", ["GET", "changes"]) => changes_on(query.get("page"))
+    else => none
+  }
+
+  FakeResponse { body: body else return FakeResponse { status: 404 } }
+}
 
 fn figures_of(series: Str, year: Str) -> Text? {
   match (series, year) {
@@ -42,8 +44,7 @@ fn figures_of(series: Str, year: Str) -> Text? {
   }
 }
 
-fn districts_on(date: Str) -> Text? {
-  if date == "2030-12-31" { return none }  // This list has been lost.
+fn districts_on(date: Str) -> Text {
   if date < "2016-01-01" {
     districts_page([("A", "Ash"), ("B", "Birch"), ("C", "Cedar")])
   } else {
@@ -59,9 +60,156 @@ fn changes_on(page: Str?) -> Text {
   }
 }
 
-// ## Tests
-
 const both_years = "homes --from 2015 --to 2016"
+
+// Runs the usual command, which has to fail with this code and leave the old table alone. Returns
+// its last message.
+fn refusal(exit_code: Int) -> Text {
+  run = run_command("{both_years} --out old.csv")
+  expect run.exit_code == exit_code and run.stdout == "" and read_file("old.csv") == "old"
+  run.stderr.lines().last() else ""
+}
+
+// ## Options and settings
+
+test "wrong options and missing settings are refused" {
+  scenarios.run(main, autostart: false, () => {
+    expect run_command(both_years)
+      == CommandResult { exit_code: 2, stderr: "oldfigures: STATISTICS_URL isn't set\n" }
+    for (arguments, complaint) in [
+      ("homes --from 2016 --to 2015", "--from is after --to"),
+      ("homes --from 2015 --to 2016 --scale 0", "--scale"),
+      ("homes --from 2015 --to 2016 --map-date 2015-02-30", "--map-date"),
+    ] {
+      run = run_command(arguments)
+      expect run.exit_code == 2 and run.stderr.contains(complaint)
+    }
+  })
+}
+
+test "both services have to be named" {
+  variables: [Str] = ["STATISTICS_URL={peer_address("statistics")}"]
+  scenarios.run(main, autostart: false, settings: variables, () => {
+    expect run_command(both_years)
+      == CommandResult { exit_code: 2, stderr: "oldfigures: GEOGRAPHY_URL isn't set\n" }
+  })
+}
+
+test "an option is refused in its own words, before the addresses are read" {
+  (arguments, complaint) = each(
+    ("--total", "--total needs --compare"),
+    (
+      "--compare 99999999999999999999",
+      "--compare: must be at least 1, and the two periods can't overlap",
+    ),
+    ("--compare two", "--compare has to be an integer"),
+    (
+      "--compare 2 --withheld-max 99999999999999999999",
+      "--withheld-max: must be from 1 to 4294967295",
+    ),
+    ("--scale 99999999999999999999", "--scale is out of range"),
+    ("--per ''", "--per: can't be empty"),
+  )
+  scenarios.run(main, autostart: false, () => {
+    expect run_command("homes --from 2015 --to 2024 {arguments}")
+      == CommandResult { exit_code: 2, stderr: "oldfigures: {complaint} (see --help)\n" }
+  })
+}
+
+test "each number's option accepts just the range that it names" (drawn: Int) {
+  (others, option, complaint, low, high) = each(
+    (both_years, "--scale", "--scale: must be from", 1, 4294967295),
+    (
+      "homes --from 1 --to 2 --compare 1",
+      "--withheld-max",
+      "--withheld-max: must be from",
+      1,
+      4294967295,
+    ),
+    ("homes --to 9999", "--from", "--from must be", 0, 9999),
+    ("homes --from 0", "--to", "--to must be", 0, 9999),
+  )
+  scenarios.run(main, autostart: false, () => {
+    for number in [drawn, -1, low - 1, low, high, high + 1] {
+      // A run that gets past its options stops at the missing address.
+      reason = if low <= number <= high {
+        "STATISTICS_URL isn't set"
+      } else {
+        "{complaint} {low} to {high} (see --help)"
+      }
+
+      expect run_command("{others} {option}={number}")
+        == CommandResult { exit_code: 2, stderr: "oldfigures: {reason}\n" }
+    }
+  })
+}
+
+test "a comparison's wrong options are refused before any call" {
+  with_services(() => {
+    since = checkpoint()
+    for (arguments, complaint) in [
+      ("--to 2024 --compare 0", "at least 1"),
+      ("--to 2024 --compare -1", "at least 1"),
+      ("--to 2015 --compare 1", "would overlap"),
+      ("--to 2023 --compare 5", "would overlap"),
+      ("--to 2024 --compare 9223372036854775807", "would overlap"),
+      ("--to 2024 --compare 99999999999999999999", "overlap"),
+      ("--to 2014 --compare 1", "--from is after --to"),
+      ("--to 2024 --compare 5 --withheld-max 0", "1 to 4294967295"),
+      ("--to 2024 --compare 5 --withheld-max 99999999999999999999", "1 to 4294967295"),
+      ("--to 2024 --withheld-max 4", "--withheld-max needs --compare"),
+      ("--to 2024 --total", "--total needs --compare"),
+    ] {
+      run = run_command("homes --from 2015 {arguments}")
+      expect run.exit_code == 2 and run.stdout == "" and run.stderr.contains(complaint)
+    }
+
+    expect since.outgoing_calls("GET /figures").is_empty()
+  })
+}
+
+test "the two periods may meet" {
+  scenarios.run(main, autostart: false, () => {
+    expect run_command("homes --from 2015 --to 2024 --compare 5 --withheld-max 4294967295 --total")
+      == CommandResult { exit_code: 2, stderr: "oldfigures: STATISTICS_URL isn't set\n" }
+  })
+}
+
+test "a list with an empty code or a space is refused before any call" {
+  with_services(() => {
+    since = checkpoint()
+    stderr = "oldfigures: --only: must be codes separated by commas, with no spaces (see --help)\n"
+    for codes in ["", ",", "D2,,D3", "D2,", ",D2", "D2, D3", "D2 D3", " ", "D2\tD3"] {
+      expect run_command("homes --from 2015 --to 2024 --only '{codes}'")
+        == CommandResult { exit_code: 2, stderr }
+    }
+
+    expect since.outgoing_calls("GET /figures").is_empty()
+  })
+}
+
+test "the list is read before the addresses, and may repeat a code" {
+  scenarios.run(main, autostart: false, () => {
+    expect run_command("{both_years} --only D2,,D3").stderr.contains("separated by commas")
+    expect run_command("homes --from 2015 --to 2024 --compare 2 --total --only D4,D4")
+      == CommandResult { exit_code: 2, stderr: "oldfigures: STATISTICS_URL isn't set\n" }
+  })
+}
+
+test "each of several lists is checked, but of any other option the last is used" {
+  (arguments, complaint) = each(
+    ("--only D1,,D2 --only D3", "separated by commas"),
+    ("--only '' --only D3", "separated by commas"),
+    ("--only D3 --only 'D1, D2' --only D4", "separated by commas"),
+    ("--only D1 --only D2,D1 --scale=0 --scale=100", "STATISTICS_URL"),
+  )
+  scenarios.run(main, autostart: false, () => {
+    run = run_command("homes --from 2015 --to 2024 {arguments}")
+    expect run.exit_code == 2 and run.stdout == "" and run.stderr.contains(complaint)
+  })
+}
+
+// ## Tables
 
 const grouped_table = """
   area,name,districts,year,count,base,rate,status,footnote
@@ -118,145 +266,6 @@ test "the map's date, the base and the scale can be chosen" {
   })
 }
 
-test "wrong options and missing settings are refused" {
-  scenarios.run(main, autostart: false, () => {
-    expect run_command(both_years)
-      == CommandResult { exit_code: 2, stderr: "oldfigures: STATISTICS_URL isn't set\n" }
-    for (arguments, complaint) in [
-      ("homes --from 2016 --to 2015", "--from is after --to"),
-      ("homes --from 2015 --to 2016 --scale 0", "--scale"),
-      ("homes --from 2015 --to 2016 --map-date 2015-02-30", "--map-date"),
-    ] {
-      run = run_command(arguments)
-      expect run.exit_code == 2 and run.stderr.contains(complaint)
-    }
-  })
-}
-
-test "an option is refused in its own words, before the addresses are read" {
-  (arguments, complaint) = each(
-    ("--total", "--total needs --compare"),
-    (
-      "--compare 99999999999999999999",
-      "--compare: must be at least 1, and the two periods can't overlap",
-    ),
-    ("--compare two", "--compare has to be an integer"),
-    (
-      "--compare 2 --withheld-max 99999999999999999999",
-      "--withheld-max: must be from 1 to 4294967295",
-    ),
-    ("--scale 99999999999999999999", "--scale is out of range"),
-    ("--per ''", "--per: can't be empty"),
-  )
-  scenarios.run(main, autostart: false, () => {
-    expect run_command("homes --from 2015 --to 2024 {arguments}")
-      == CommandResult { exit_code: 2, stderr: "oldfigures: {complaint} (see --help)\n" }
-  })
-}
-
-test "a scale that's refused is told its true range" {
-  scenarios.run(main, autostart: false, () => {
-    stderr = "oldfigures: --scale: must be from 1 to 4294967295 (see --help)\n"
-    for scale in [-1, 0, 4294967296] {
-      expect run_command("{both_years} --scale={scale}") == CommandResult { exit_code: 2, stderr }
-    }
-
-    expect run_command("{both_years} --scale=4294967295")
-      == CommandResult { exit_code: 2, stderr: "oldfigures: STATISTICS_URL isn't set\n" }
-  })
-}
-
-test "each number's option accepts just the range that it names" (drawn: Int) {
-  (others, option, complaint, low, high) = each(
-    (both_years, "--scale", "--scale: must be from", 1, 4294967295),
-    (
-      "homes --from 1 --to 2 --compare 1",
-      "--withheld-max",
-      "--withheld-max: must be from",
-      1,
-      4294967295,
-    ),
-    ("homes --to 9999", "--from", "--from must be", 0, 9999),
-    ("homes --from 0", "--to", "--to must be", 0, 9999),
-  )
-  scenarios.run(main, autostart: false, () => {
-    for number in [drawn, low - 1, low, high, high + 1] {
-      // A run that gets past its options stops at the missing address.
-      reason = if low <= number <= high {
-        "STATISTICS_URL isn't set"
-      } else {
-        "{complaint} {low} to {high} (see --help)"
-      }
-
-      expect run_command("{others} {option}={number}")
-        == CommandResult { exit_code: 2, stderr: "oldfigures: {reason}\n" }
-    }
-  })
-}
-
-test "a comparison's wrong options are refused before any call" {
-  with_services(() => {
-    since = checkpoint()
-    for (arguments, complaint) in [
-      ("--to 2024 --compare 0", "at least 1"),
-      ("--to 2024 --compare -1", "at least 1"),
-      ("--to 2015 --compare 1", "would overlap"),
-      ("--to 2023 --compare 5", "would overlap"),
-      ("--to 2024 --compare 9223372036854775807", "would overlap"),
-      ("--to 2024 --compare 99999999999999999999", "overlap"),
-      ("--to 2014 --compare 1", "--from is after --to"),
-      ("--to 2024 --compare 5 --withheld-max 0", "1 to 4294967295"),
-      ("--to 2024 --compare 5 --withheld-max 99999999999999999999", "1 to 4294967295"),
-      ("--to 2024 --withheld-max 4", "--withheld-max needs --compare"),
-      ("--to 2024 --total", "--total needs --compare"),
-    ] {
-      run = run_command("homes --from 2015 {arguments}")
-      expect run.exit_code == 2 and run.stdout == "" and run.stderr.contains(complaint)
-    }
-
-    expect since.outgoing_calls("GET /figures").is_empty()
-  })
-}
-
-test "the two periods may meet" {
-  scenarios.run(main, autostart: false, () => {
-    expect run_command("homes --from 2015 --to 2024 --compare 5 --withheld-max 4294967295 --total")
-      == CommandResult { exit_code: 2, stderr: "oldfigures: STATISTICS_URL isn't set\n" }
-  })
-}
-
-test "the years between the periods aren't fetched" {
-  with_services(() => {
-    since = checkpoint()
-    expect run_command("population --from 2001 --to 2016 --compare 2").exit_code == 0
-    expect since.outgoing_calls("GET /figures").size == 8
-  })
-}
-
-test "each year that the dates skip has its last day's list fetched, once" {
-  with_services(() => {
-    since = checkpoint()
-    expect run_command("{both_years} --map-date 2019-06-01").exit_code == 0
-    calls = since.outgoing_calls("GET /districts")
-    dates = ["2015-01-01", "2016-01-01", "2017-12-31", "2018-12-31", "2019-06-01"]
-    expect calls.size == 5 and dates.all(date => calls.any(call => call.contains("on={date}")))
-  })
-}
-
-test "both services have to be named" {
-  variables: [Str] = ["STATISTICS_URL={peer_address("statistics")}"]
-  scenarios.run(main, autostart: false, settings: variables, () => {
-    expect run_command(both_years)
-      == CommandResult { exit_code: 2, stderr: "oldfigures: GEOGRAPHY_URL isn't set\n" }
-  })
-}
-
-test "a table that can't be saved is reported" {
-  with_services(() => {
-    expect run_command("{both_years} --out nowhere/new.csv").exit_code == 4
-  })
-}
-
 // ## Keeping only some districts
 
 test "only the chosen districts' rows are kept, in the usual order" {
@@ -278,27 +287,6 @@ test "a district keeps its whole group's rows, or with --by-district just its ow
   })
 }
 
-test "a list with an empty code or a space is refused before any call" {
-  with_services(() => {
-    since = checkpoint()
-    stderr = "oldfigures: --only: must be codes separated by commas, with no spaces (see --help)\n"
-    for codes in ["", ",", "D2,,D3", "D2,", ",D2", "D2, D3", "D2 D3", " ", "D2\tD3"] {
-      expect run_command("homes --from 2015 --to 2024 --only '{codes}'")
-        == CommandResult { exit_code: 2, stderr }
-    }
-
-    expect since.outgoing_calls("GET /figures").is_empty()
-  })
-}
-
-test "the list is read before the addresses, and may repeat a code" {
-  scenarios.run(main, autostart: false, () => {
-    expect run_command("{both_years} --only D2,,D3").stderr.contains("separated by commas")
-    expect run_command("homes --from 2015 --to 2024 --compare 2 --total --only D4,D4")
-      == CommandResult { exit_code: 2, stderr: "oldfigures: STATISTICS_URL isn't set\n" }
-  })
-}
-
 // Three codes of the map, two that aren't on it, and two things that aren't codes.
 const typed_codes: List<Text> = ["A", "M", "W", "B", "Z", "", "A M"]
 
@@ -312,19 +300,6 @@ test "several lists mean what they would if joined by commas, errors included" (
   with_services(() => {
     expect run_command("{command} {lists.map(list => "--only '{list}'").join(" ")}")
       == run_command("{command} --only '{lists.join(",")}'")
-  })
-}
-
-test "each of several lists is checked, but of any other option the last is used" {
-  (arguments, complaint) = each(
-    ("--only D1,,D2 --only D3", "separated by commas"),
-    ("--only '' --only D3", "separated by commas"),
-    ("--only D3 --only 'D1, D2' --only D4", "separated by commas"),
-    ("--only D1 --only D2,D1 --scale=0 --scale=100", "STATISTICS_URL"),
-  )
-  scenarios.run(main, autostart: false, () => {
-    run = run_command("homes --from 2015 --to 2024 {arguments}")
-    expect run.exit_code == 2 and run.stdout == "" and run.stderr.contains(complaint)
   })
 }
 
@@ -347,24 +322,60 @@ test "the first code that isn't on the map is named, and there's no table" {
   })
 }
 
-test "a contradiction is refused even if it's in a district that wasn't chosen" {
+// ## The calls that are made
+
+test "the years between the periods aren't fetched" {
   with_services(() => {
-    body = figures_page("2016-01-01", [published("B", 1)])
-    set_peer_behavior("statistics", Behavior { body })
-    run = run_command("{both_years} --only W")
-    expect run.exit_code == 1 and run == run_command(both_years)
+    since = checkpoint()
+    expect run_command("population --from 2001 --to 2016 --compare 2").exit_code == 0
+    expect since.outgoing_calls("GET /figures").size == 8
   })
 }
 
-// ## When the services let us down
-
-// Runs the usual command, which has to fail with this code and leave the old table alone. Returns
-// its last message.
-fn refusal(exit_code: Int) -> Text {
-  run = run_command("{both_years} --out old.csv")
-  expect run.exit_code == exit_code and run.stdout == "" and read_file("old.csv") == "old"
-  run.stderr.lines().last() else ""
+test "each year that the dates skip has its last day's list fetched, once" {
+  with_services(() => {
+    since = checkpoint()
+    expect run_command("{both_years} --map-date 2019-06-01").exit_code == 0
+    calls = since.outgoing_calls("GET /districts")
+    dates = ["2015-01-01", "2016-01-01", "2017-12-31", "2018-12-31", "2019-06-01"]
+    expect calls.size == 5 and dates.all(date => calls.any(call => call.contains("on={date}")))
+  })
 }
+
+test "four calls are made at once, and no more" {
+  with_services(() => {
+    set_peer_behavior("statistics", Behavior { delay: 10s })
+
+    since = checkpoint()
+    expect run_command("population --from 2011 --to 2016").exit_code == 0
+    calls = since.outgoing_calls("GET /figures")
+    expect calls.size == 12 and calls.count(call => call.at - calls[0].at < 10_000) == 4
+  })
+}
+
+test "a call that fails is tried three times" {
+  with_services(() => {
+    set_peer_behavior("geography", Behavior { path: "/changes", response: :status(500) })
+    since = checkpoint()
+    expect refusal(3).contains("can't get the boundary changes")
+    expect since.outgoing_calls("GET /changes").size == 3
+  })
+}
+
+test "a call that stalls is given 30 seconds each time" {
+  with_services(() => {
+    set_peer_behavior("geography", Behavior { path: "/changes", response: :stall })
+    since = checkpoint()
+    expect refusal(3).contains("can't get the boundary changes")
+    calls = since.outgoing_calls("GET /changes")
+    expect calls.size == 3
+
+    // There's also a short pause before each new try.
+    for i in 1..calls.size { expect 30_000 <= calls[i].at - calls[i - 1].at < 33_000 }
+  })
+}
+
+// ## When a service fails
 
 test "a service that's down, stalled or sending rubbish gives no table" {
   with_services(() => {
@@ -408,7 +419,17 @@ test "a year that isn't published is an error, and not a year of zeros" {
   })
 }
 
-test "a list that's only needed for its names has to be fetched too" {
+// These services have lost one list, which a map of 2031 needs just because its dates skip 2030.
+shared type LostList {}
+
+LostList is Peers {
+  fn respond(edit self, request: PeerRequest) -> FakeResponse {
+    if request.query.get("on") == "2030-12-31" { return FakeResponse { status: 404 } }
+    usual_response(request)
+  }
+}
+
+test "a list that's only needed for its names has to be fetched too" with Peers = LostList {} {
   with_services(() => {
     run = run_command("{both_years} --map-date 2031-01-01")
     expect run.exit_code == 3 and run.stdout == ""
@@ -416,7 +437,7 @@ test "a list that's only needed for its names has to be fetched too" {
   })
 }
 
-test "a failure on a date that's used is reported before a quicker one on a year's end" {
+test "a used date's failure is reported before a quicker one elsewhere" with Peers = LostList {} {
   with_services(() => {
     set_peer_behavior("geography", Behavior { path: "/districts?on=2015-01-01", response: :stall })
     run = run_command("{both_years} --map-date 2031-01-01")
@@ -431,38 +452,14 @@ test "a year with an empty list of figures is an error too" {
   })
 }
 
-test "a call that fails is tried three times" {
+test "a reply that can't be right is explained" {
   with_services(() => {
-    set_peer_behavior("geography", Behavior { path: "/changes", response: :status(500) })
-    since = checkpoint()
-    expect refusal(3).contains("can't get the boundary changes")
-    expect since.outgoing_calls("GET /changes").size == 3
+    set_peer_behavior("geography", Behavior { path: "/districts", body: districts_page([]) })
+    expect refusal(3).ends_with("from the geography service: it lists none")
   })
 }
 
-test "a call that stalls is given 30 seconds each time" {
-  with_services(() => {
-    set_peer_behavior("geography", Behavior { path: "/changes", response: :stall })
-    since = checkpoint()
-    expect refusal(3).contains("can't get the boundary changes")
-    calls = since.outgoing_calls("GET /changes")
-    expect calls.size == 3
-
-    // There's also a short pause before each new try.
-    for i in 1..calls.size { expect 30_000 <= calls[i].at - calls[i - 1].at < 33_000 }
-  })
-}
-
-test "four calls are made at once, and no more" {
-  with_services(() => {
-    set_peer_behavior("statistics", Behavior { delay: 10s })
-
-    since = checkpoint()
-    expect run_command("population --from 2011 --to 2016").exit_code == 0
-    calls = since.outgoing_calls("GET /figures")
-    expect calls.size == 12 and calls.count(call => call.at - calls[0].at < 10_000) == 4
-  })
-}
+// ## When the services contradict each other
 
 test "a register that has lost its changes is caught by the lists of districts" {
   with_services(() => {
@@ -488,19 +485,29 @@ test "each contradiction in the changes is explained" {
   })
 }
 
-test "a reply that can't be right is explained" {
-  with_services(() => {
-    set_peer_behavior("geography", Behavior { path: "/districts", body: districts_page([]) })
-    expect refusal(3).ends_with("from the geography service: it lists none")
-  })
-}
-
 test "a figure for a district that didn't exist on its date is refused" {
   with_services(() => {
     body = figures_page("2016-01-01", [published("B", 1)])
     set_peer_behavior("statistics", Behavior { body })
     expect refusal(1)
       == "oldfigures: homes for 2015 has a figure for B, but no district had that code on 2016-01-01"
+  })
+}
+
+test "a contradiction is refused even if it's in a district that wasn't chosen" {
+  with_services(() => {
+    body = figures_page("2016-01-01", [published("B", 1)])
+    set_peer_behavior("statistics", Behavior { body })
+    run = run_command("{both_years} --only W")
+    expect run.exit_code == 1 and run == run_command(both_years)
+  })
+}
+
+// ## Saving the table
+
+test "a table that can't be saved is reported" {
+  with_services(() => {
+    expect run_command("{both_years} --out nowhere/new.csv").exit_code == 4
   })
 }
 
