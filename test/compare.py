@@ -1,30 +1,16 @@
 #!/usr/bin/env python3
 # Has the built program compare two periods in the demo's county.
-import csv
-import os
-import pathlib
-import subprocess
 import sys
 
 sys.dont_write_bytecode = True
-sys.path.insert(0, str(pathlib.Path(__file__).resolve().parent.parent / "demo"))
-import services
-
-districts, changes, all_releases = services.county()
+from demo_county import all_releases, numbers, table
 
 
-def table(options, releases=all_releases):
-    command = [os.environ["PROGRAM"], "homes", "--from=2015", "--to=2024", "--total", *options.split()]
-    run = services.run(command, districts, changes, releases, stdout=subprocess.PIPE, text=True, timeout=60)
-    assert run.returncode == 0
-    return list(csv.reader(run.stdout.splitlines()))[1:]
+def compared(options, releases=all_releases):
+    return table(f"--to 2024 --total {options}", releases)
 
 
-def numbers(rows):
-    return [(row[0], ",".join(row[3:15])) for row in rows]
-
-
-rows = table("--compare 2 --estimate")
+rows = compared("--compare 2 --estimate")
 assert numbers(rows) == [
     ("D1", "394,88474,4.45,495,96400,5.13,0.68,15.30,0.68,0.68,up,estimated"),
     ("D4", "493,115020,4.29,563,123200,4.57,0.28,6.62,0.28,0.28,up,exact"),
@@ -39,9 +25,9 @@ assert rows[2][15] == (
 assert rows[3][15] == withheld
 
 ends = {key: release for key, release in all_releases.items() if not 2017 <= key[1] <= 2022}
-assert table("--compare 2 --estimate", ends) == rows
+assert compared("--compare 2 --estimate", ends) == rows
 
-rows = table("--compare 3 --withheld-max 40")
+rows = compared("--compare 3 --withheld-max 40")
 group = "998,215200,4.64,,231450,,,,-0.22,-0.05,down,incomplete"
 others = [
     ("D4", ",173170,,859,184000,4.67,,,0.14,0.37,up,incomplete"),
@@ -49,8 +35,8 @@ others = [
 ]
 assert numbers(rows) == [("group D1", group), *others]
 assert all(row[15].endswith("at most 40.") for row in rows)
-assert numbers(table("--compare 3 --withheld-max 40 --by-district")) == [("D1", group), ("D5", group), *others]
-assert [row[11:14] for row in table("--compare 3")] == [
+assert numbers(compared("--compare 3 --withheld-max 40 --by-district")) == [("D1", group), ("D5", group), *others]
+assert [row[11:14] for row in compared("--compare 3")] == [
     ["-0.22", "", "unknown"],
     ["", "0.37", "unknown"],
     ["", "", "unknown"],

@@ -1,33 +1,10 @@
 #!/usr/bin/env python3
 # Has the built program keep only some districts of the demo's county.
-import csv
-import os
 import pathlib
 import sys
 
 sys.dont_write_bytecode = True
-sys.path.insert(0, str(pathlib.Path(__file__).resolve().parent.parent / "demo"))
-import services
-
-
-def run(options):
-    command = [os.environ["PROGRAM"], "homes", "--from", "2015", *options.split()]
-    return services.run(command, *services.county(), capture_output=True, text=True, timeout=60)
-
-
-def lines(options):
-    result = run(options)
-    assert result.returncode == 0, result.stderr
-    return result.stdout.splitlines()
-
-
-def table(options):
-    return list(csv.reader(lines(options)))[1:]
-
-
-def numbers(rows):
-    return [(row[0], ",".join(row[3:15])) for row in rows]
-
+from demo_county import lines, numbers, run, table
 
 heading, *yearly = lines("--to 2024")
 moorside = [line for line in yearly if line.startswith("D4,")]
