@@ -40,11 +40,34 @@ pub fn Total.second_count(self) -> i128 {
   @known + (@rounded_off + all_parts - nearly_half).floor_div(all_parts)
 }
 
-// Adds `piece`, which is what so many parts of a published count were rounded to.
-fn Total.add_piece(edit self, piece: Int, count: Count, parts: Int) {
+// Counts a source in the total, which has `parts` of its land, out of `all_parts`. If the figure is
+// published, `piece` is the whole number that those parts were rounded to. `is_split` says that
+// some share of the district is outside the total, even one of no parts.
+fn Total.add(edit self, source: Source, piece: Int, parts: Int, is_split: Bool) {
+  :published(count) = source.figure else {
+    @gaps.push(source)
+    return
+  }
+
   @known += piece
   @rounded_off += i128(count) * parts - i128(piece) * all_parts
   @has_published_part = true
+  if is_split { @estimated_from.push(source.district) }
+}
+
+// Returns a piece for each share. Those of an unpublished figure are never counted.
+fn pieces_of(source: Source, shares: [Share]) -> List<Int> {
+  proved require divides_land(shares)
+  claim result.size == shares.size and result.sum() == published_amount(source.figure)
+  claim every i, piece in result {
+    piece >= 0
+      and -all_parts
+        < piece * all_parts - published_amount(source.figure) * shares[i].parts
+        < all_parts
+  }
+
+  :published(count) = source.figure else return List.filled(shares.size, 0)
+  areas.share_out(count, shares)
 }
 
 // Every area with some of the source's land has a gap if the figure is unpublished, and is marked
@@ -115,18 +138,10 @@ fn add_source(edit totals: List<Total>, source: Source, shares: [Share]) {
   claim is_marked(totals, source, shares) and keeps_marks(old totals, totals)
   claim if shares.size == 1 and has_no_estimates(old totals) { has_no_estimates(totals) }
 
-  :published(count) = source.figure else {
-    for share in shares { totals[share.area].gaps.push(source) }
-
-    return
-  }
-
-  for i, piece in areas.share_out(count, shares) {
+  for i, piece in pieces_of(source, shares) {
     invariant has_added_up_to(old totals, totals, source, shares, i)
 
-    edit total = totals[shares[i].area]
-    total.add_piece(piece, count, shares[i].parts)
-    if shares.size > 1 { total.estimated_from.push(source.district) }
+    totals[shares[i].area].add(source, piece, shares[i].parts, is_split: shares.size > 1)
   }
 }
 
@@ -171,11 +186,15 @@ pub fn whole_country(sources: [Source]) -> Total {
   // **Each figure is counted once,** so nothing is estimated.
   claim is_country_total(result, sources)
 
-  Total {
-    known: sources.sum(source => if source.figure is :published(count) { i128(count) } else { 0 }),
-    has_published_part: sources.any(source => source.figure is :published(_)),
-    gaps: sources.filter(source => source.figure is not :published(_)),
+  var total = Total {}
+  for at, source in sources {
+    invariant is_country_total(total, sources[..at])
+
+    whole = if source.figure is :published(count) { count } else { 0 }
+    total.add(source, whole, all_parts, is_split: false)
   }
+
+  total
 }
 
 pub spec fn is_country_total(total: Total, sources: [Source]) -> Bool {
@@ -242,37 +261,39 @@ pub fn chosen_together(layout: Layout, sources: [Source], is_chosen: [Bool]) -> 
     invariant is_chosen_total(total, layout, sources[..at], is_chosen)
     invariant if not is_chosen.has(false) { is_country_total(total, sources[..at]) }
 
-    shares = layout.shares[source.district]
-    if not shares.any(share => is_chosen[share.area]) { continue }
-    :published(count) = source.figure else {
-      total.gaps.push(source)
-      continue
-    }
-
-    parts = shares.filter(share => is_chosen[share.area]).sum(share => share.parts)
-    total.add_piece(chosen_part(count, shares, is_chosen), count, parts)
-    if not shares.all(share => is_chosen[share.area]) { total.estimated_from.push(source.district) }
+    add_chosen(edit total, source, layout.shares[source.district], is_chosen)
   }
 
   total
 }
 
-// The count is shared among all its areas first, so that the pieces are those in the areas' rows.
-fn chosen_part(count: Count, shares: [Share], is_chosen: [Bool]) -> Int {
+// Adds as much of one district's figure as is in the chosen areas.
+fn add_chosen(edit total: Total, source: Source, shares: [Share], is_chosen: [Bool]) {
   proved require divides_land(shares)
-  claim result >= 0 and is_near(result, count, chosen_shares(shares, is_chosen))
-  claim if chosen_shares(shares, is_chosen).size == shares.size { result == count }
+  claim has_added_chosen(old total, total, source, shares, is_chosen)
 
-  pieces = areas.share_out(count, shares)
-  var part = 0
-  for i, piece in pieces {
-    invariant part >= 0 and is_near(part, count, chosen_shares(shares[..i], is_chosen))
-    invariant if chosen_shares(shares[..i], is_chosen).size == i { part == pieces[..i].sum() }
+  chosen = chosen_positions(shares, is_chosen)
+  if chosen.is_empty() { return }
 
-    if is_chosen[shares[i].area] { part += piece }
+  // The count is shared among all its areas, so that the pieces are those in the areas' rows.
+  pieces = pieces_of(source, shares)
+  piece = chosen.sum(i => pieces[i])
+  parts = chosen.sum(i => shares[i].parts)
+  proof chosen_pieces_add_up(shares, pieces, chosen, published_amount(source.figure))
+  total.add(source, piece, parts, is_split: chosen.size < shares.size)
+}
+
+fn chosen_positions(shares: [Share], is_chosen: [Bool]) -> List<Size> {
+  claim are_positions_in(result, shares)
+  claim result.size == chosen_shares(shares, is_chosen).size
+  claim result.sum(i => shares[i].parts) == chosen_parts(shares, is_chosen)
+
+  var positions = List<Size>()
+  for i, share in shares {
+    if is_chosen[share.area] { positions.push(i) }
   }
 
-  part
+  positions
 }
 
 // Adds up an area's totals for the years of a period.
