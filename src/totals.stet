@@ -24,7 +24,8 @@ pub spec fn unrounded(total: Total) -> Int { total.known * all_parts + total.rou
 
 // A share has only 18 places, so three sixths can fall just short of a half. So a sum is rounded up
 // from a trillionth below one.
-const nearly_half = all_parts / 2 - 1_000_000
+const trillionth = all_parts / 1_000_000_000_000
+const nearly_half = all_parts / 2 - trillionth
 
 pub spec fn second_count_of(total: Total) -> Int {
   (unrounded(total) + all_parts - nearly_half).floor_div(all_parts)
@@ -34,8 +35,11 @@ pub spec fn second_count_of(total: Total) -> Int {
 pub fn Total.second_count(self) -> i128 {
   claim result == second_count_of(self)
 
-  // It's the nearest whole number, and a half goes up.
-  claim -500_000_000_001_000_000 <= unrounded(self) - result * all_parts < 499_999_999_999_000_000
+  // It's the nearest whole number, and a half goes up. So does a sum within a trillionth of one.
+  // These don't use the code's constants, so that a slip in those is caught.
+  spec half = all_parts / 2
+  spec leeway = all_parts / 1_000_000_000_000
+  claim -half - leeway <= unrounded(self) - result * all_parts < half - leeway
 
   @known + (@rounded_off + all_parts - nearly_half).floor_div(all_parts)
 }
@@ -68,24 +72,6 @@ fn pieces_of(source: Source, shares: [Share]) -> List<Int> {
 
   :published(count) = source.figure else return List.filled(shares.size, 0)
   areas.share_out(count, shares)
-}
-
-// Every area with some of the source's land has a gap if the figure is unpublished, and is marked
-// as an estimate if it only got a share of the count.
-spec fn is_marked(totals: [Total], source: Source, shares: [Share]) -> Bool {
-  every share in shares {
-    share.area < totals.size and match source.figure {
-      :published(_) => shares.size == 1 or totals[share.area].estimated_from.size > 0
-      :withheld | :missing => totals[share.area].gaps.size > 0
-    }
-  }
-}
-
-spec fn keeps_marks(before: [Total], after: [Total]) -> Bool {
-  after.size == before.size and every area in 0..before.size {
-    after[area].gaps.size >= before[area].gaps.size
-      and after[area].estimated_from.size >= before[area].estimated_from.size
-  }
 }
 
 pub spec fn has_no_estimates(totals: [Total]) -> Bool {
@@ -135,8 +121,6 @@ fn add_source(edit totals: List<Total>, source: Source, shares: [Share]) {
   claim totals.sum(total => total.known)
     == (old totals).sum(total => total.known) + published_amount(source.figure)
   claim every area, total in totals { has_added((old totals)[area], total, source, shares, area) }
-  claim is_marked(totals, source, shares) and keeps_marks(old totals, totals)
-  claim if shares.size == 1 and has_no_estimates(old totals) { has_no_estimates(totals) }
 
   for i, piece in pieces_of(source, shares) {
     invariant has_added_up_to(old totals, totals, source, shares, i)
@@ -149,24 +133,14 @@ fn add_source(edit totals: List<Total>, source: Source, shares: [Share]) {
 pub fn add_up(layout: Layout, sources: [Source]) -> List<Total> {
   claim result.size == layout.areas.size
 
-  // **Each count goes to its own land.**
+  // **Each count goes to its own land.** So does each gap, and each estimate says that it is one.
   claim every area, total in result { is_total_of(total, layout, sources, area) }
 
   // **Nothing is made or lost.**
   claim result.sum(total => total.known) == sources.sum(source => published_amount(source.figure))
 
-  // **Withheld is never zero, and estimates say so.**
-  claim every source in sources {
-    source.district < layout.shares.size
-      and is_marked(result, source, layout.shares[source.district])
-  }
-
-  // There's no gap without an unpublished figure, and no estimate without a shared district.
-  claim every total in result {
-    every gap in total.gaps { gap.figure is not :published(_) }
-  }
-
-  claim if every shares in layout.shares { shares.size == 1 } { has_no_estimates(result) }
+  // `is_total_of` would overlook a source that the layout doesn't have.
+  claim every source in sources { source.district < layout.shares.size }
 
   var totals = List.filled(layout.areas.size, Total {})
   for at, source in sources {
