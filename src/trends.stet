@@ -1,5 +1,9 @@
 // Works out how a rate changed between two periods. Nothing is rounded until the end, and since a
 // count times a base may not fit in 128 bits, the arithmetic is on integers of any size.
+//
+// Each thing that's uncertain has a low end and a high end. A period has a low and a high *count*,
+// those give a low and a high *rise*, and those are rounded to the change's `low` and `high`. The
+// *limit* is always --withheld-max.
 import big { Integer }
 import ./areas { all_parts }
 import ./totals { Scale, Total, second_count_of, unrounded }
@@ -15,7 +19,7 @@ pub spec fn has_base(period: Period) -> Bool {
 
 pub spec fn has_rate(period: Period) -> Bool { period.count.gaps.is_empty() and has_base(period) }
 
-// With these two counts, the rate after less the rate before, times both bases.
+// The rise with these two counts: the rate after less the rate before, times both bases.
 pub spec fn exact_rise(before: Period, after: Period, count_before: Int, count_after: Int) -> Int {
   count_after * before.base.known - count_before * after.base.known
 }
@@ -76,71 +80,81 @@ pub type WithheldMax = Int where 1 <= it <= largest_limit
 
 pub type Direction = up | down | same | unknown
 
-// The least and the most that a change could be, in hundredths. Each is none if there's no limit.
+// The two ends of what a change could be, in hundredths. Each is none if it has no such end.
 pub data Bounds { low: Integer?, high: Integer?, direction: Direction }
 
-// Each of the count's gaps is a withheld figure, for which there's a limit.
-spec fn is_limited(count: Total, withheld_max: WithheldMax?) -> Bool {
+// Each of the count's gaps is a withheld figure, and the user has given a limit.
+spec fn has_high_count(count: Total, withheld_max: WithheldMax?) -> Bool {
   every gap in count.gaps { gap.figure is :withheld and withheld_max is not none }
 }
 
 spec fn room_in_gaps(count: Total, withheld_max: WithheldMax?) -> Int {
-  count.gaps.size * (if withheld_max is some(each_gap) { each_gap } else { 0 })
+  count.gaps.size * (if withheld_max is some(limit) { limit } else { 0 })
 }
 
-spec fn floor_of(count: Total) -> Int { min(count.known, second_count_of(count)) }
+spec fn low_count_of(count: Total) -> Int { min(count.known, second_count_of(count)) }
 
-spec fn limit_of(count: Total, withheld_max: WithheldMax?) -> Int {
+spec fn high_count_of(count: Total, withheld_max: WithheldMax?) -> Int {
   max(count.known, second_count_of(count)) + room_in_gaps(count, withheld_max)
 }
 
-spec fn least_rise(before: Period, after: Period, withheld_max: WithheldMax?) -> Int {
-  exact_rise(before, after, limit_of(before.count, withheld_max), floor_of(after.count))
+spec fn low_rise_of(before: Period, after: Period, withheld_max: WithheldMax?) -> Int {
+  exact_rise(before, after, high_count_of(before.count, withheld_max), low_count_of(after.count))
 }
 
-spec fn most_rise(before: Period, after: Period, withheld_max: WithheldMax?) -> Int {
-  exact_rise(before, after, floor_of(before.count), limit_of(after.count, withheld_max))
+spec fn high_rise_of(before: Period, after: Period, withheld_max: WithheldMax?) -> Int {
+  exact_rise(before, after, low_count_of(before.count), high_count_of(after.count, withheld_max))
 }
 
 // Returns what's certain about the change, whatever the unpublished counts are, and whether a
 // period's shares are rounded before they're added up or after.
 pub fn bounds(before: Period, after: Period, scale: Scale, withheld_max: WithheldMax?) -> Bounds {
-  spec has_low = has_base(before) and has_base(after) and is_limited(before.count, withheld_max)
-  spec has_high = has_base(before) and has_base(after) and is_limited(after.count, withheld_max)
-  spec least = least_rise(before, after, withheld_max)
-  spec most = most_rise(before, after, withheld_max)
+  spec has_low = has_base(before) and has_base(after) and has_high_count(before.count, withheld_max)
+  spec has_high = has_base(before) and has_base(after) and has_high_count(after.count, withheld_max)
 
-  // **No wider than they have to be.** Each is the change if one period has the larger of its two
-  // counts, with its unpublished ones at their limit, and the other has the smaller, with them
-  // at 0.
+  // **No wider than they have to be.** Each is the change if one period has its high count, and the
+  // other has its low one.
   claim (result.low is not none) == has_low and (result.high is not none) == has_high
-  claim if result.low is some(low) { is_change(low, least, before, after, scale) }
-  claim if result.high is some(high) { is_change(high, most, before, after, scale) }
+  claim if result.low is some(low) {
+    is_change(low, low_rise_of(before, after, withheld_max), before, after, scale)
+  }
 
-  // The direction goes by the bounds before they're rounded.
-  claim (result.direction is :up) == (has_low and least > 0)
-  claim (result.direction is :down) == (has_high and most < 0)
-  claim (result.direction is :same) == (has_low and has_high and least == 0 and most == 0)
+  claim if result.high is some(high) {
+    is_change(high, high_rise_of(before, after, withheld_max), before, after, scale)
+  }
 
-  lowest = rise_with(before, after, largest(before.count, withheld_max), smallest(after.count))
-  highest = rise_with(before, after, smallest(before.count), largest(after.count, withheld_max))
+  // The direction goes by the rises, which aren't rounded.
+  claim (result.direction is :up) == (has_low and low_rise_of(before, after, withheld_max) > 0)
+  claim (result.direction is :down) == (has_high and high_rise_of(before, after, withheld_max) < 0)
+  claim (result.direction is :same)
+    == (has_low
+      and has_high
+      and low_rise_of(before, after, withheld_max) == 0
+      and high_rise_of(before, after, withheld_max) == 0)
+
+  low_rise =
+    rise_with(before, after, high_count(before.count, withheld_max), low_count(after.count))
+  high_rise =
+    rise_with(before, after, low_count(before.count), high_count(after.count, withheld_max))
   Bounds {
-    low: lowest.map(rise => change_from(rise, before, after, scale)),
-    high: highest.map(rise => change_from(rise, before, after, scale)),
-    direction: direction_of(lowest?.sign(), highest?.sign()),
+    low: low_rise.map(rise => change_from(rise, before, after, scale)),
+    high: high_rise.map(rise => change_from(rise, before, after, scale)),
+    direction: direction_of(low_rise?.sign(), high_rise?.sign()),
   }
 }
 
-fn smallest(count: Total) -> i128 {
-  claim result == floor_of(count)
+// Returns the smaller of a period's two counts, with its unpublished figures at 0.
+fn low_count(count: Total) -> i128 {
+  claim result == low_count_of(count)
 
   min(count.known, count.second_count())
 }
 
-// Returns the most that a count could be, or none if there's no limit.
-fn largest(count: Total, withheld_max: WithheldMax?) -> i128? {
-  claim (result is not none) == is_limited(count, withheld_max)
-  claim if result is some(most) { most == limit_of(count, withheld_max) }
+// Returns the larger of a period's two counts, with its withheld figures at the limit. It's none if
+// the limit doesn't cover every gap.
+fn high_count(count: Total, withheld_max: WithheldMax?) -> i128? {
+  claim (result is not none) == has_high_count(count, withheld_max)
+  claim if result is some(high) { high == high_count_of(count, withheld_max) }
 
   published = max(count.known, count.second_count())
   if count.gaps.is_empty() { return published }
@@ -208,41 +222,48 @@ pub proof fn bounds_survive_publication(
 
   spec rise = exact_rise(true_before, true_after, true_before.count.known, true_after.count.known)
   spec bases = before.base.known * after.base.known
-  stays_within_limit(before, true_before, fills_before, withheld_max)
-  stays_within_limit(after, true_after, fills_after, withheld_max)
+  counts_stay_in_range(before, true_before, fills_before, withheld_max)
+  counts_stay_in_range(after, true_after, fills_after, withheld_max)
   if has_base(before) and has_base(after) {
     spec counts = (true_before.count.known, true_after.count.known)
-    spec lowest = (limit_of(true_before.count, withheld_max), floor_of(true_after.count))
-    spec highest = (floor_of(true_before.count), limit_of(true_after.count, withheld_max))
-    rise_grows(before, after, lowest, counts)
-    rise_grows(before, after, counts, highest)
-    if is_limited(before.count, withheld_max) {
+    spec for_low = (high_count_of(true_before.count, withheld_max), low_count_of(true_after.count))
+    spec for_high = (low_count_of(true_before.count), high_count_of(true_after.count, withheld_max))
+    rise_grows(before, after, for_low, counts)
+    rise_grows(before, after, counts, for_high)
+    if has_high_count(before.count, withheld_max) {
       rise_grows(
         before,
         after,
-        (limit_of(before.count, withheld_max), floor_of(after.count)),
-        lowest,
+        (high_count_of(before.count, withheld_max), low_count_of(after.count)),
+        for_low,
       )
     }
 
-    if is_limited(after.count, withheld_max) {
+    if has_high_count(after.count, withheld_max) {
       rise_grows(
         before,
         after,
-        highest,
-        (floor_of(before.count), limit_of(after.count, withheld_max)),
+        for_high,
+        (low_count_of(before.count), high_count_of(after.count, withheld_max)),
       )
     }
   }
 
   if change(true_before, true_after, scale) is some(actual) {
     if stated.low is some(low) {
-      rounding_keeps_order(low, actual, least_rise(before, after, withheld_max), rise, scale, bases)
+      rounding_keeps_order(
+        low,
+        actual,
+        low_rise_of(before, after, withheld_max),
+        rise,
+        scale,
+        bases,
+      )
     }
 
     if stated.high is some(high) {
-      spec most = most_rise(before, after, withheld_max)
-      rounding_keeps_order(actual, high, rise, most, scale, bases)
+      spec high_rise = high_rise_of(before, after, withheld_max)
+      rounding_keeps_order(actual, high, rise, high_rise, scale, bases)
     }
   }
 }
@@ -275,12 +296,19 @@ pub proof fn bounds_allow_for_either_count(
   spec bases = before.base.known * after.base.known
   if is_change(actual, rise, before, after, scale) {
     if stated.low is some(low) {
-      rounding_keeps_order(low, actual, least_rise(before, after, withheld_max), rise, scale, bases)
+      rounding_keeps_order(
+        low,
+        actual,
+        low_rise_of(before, after, withheld_max),
+        rise,
+        scale,
+        bases,
+      )
     }
 
     if stated.high is some(high) {
-      spec most = most_rise(before, after, withheld_max)
-      rounding_keeps_order(actual, high, rise, most, scale, bases)
+      spec high_rise = high_rise_of(before, after, withheld_max)
+      rounding_keeps_order(actual, high, rise, high_rise, scale, bases)
     }
   }
 }

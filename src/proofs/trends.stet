@@ -1,7 +1,7 @@
 // The facts behind `bounds_survive_publication`.
 part of trends
 
-proof fn stays_within_limit(
+proof fn counts_stay_in_range(
   period: Period,
   published: Period,
   fills: [Fill],
@@ -9,12 +9,12 @@ proof fn stays_within_limit(
 ) {
   require could_be(period, published, fills, withheld_max)
   claim published.count.known >= period.count.known
-  claim floor_of(published.count) >= floor_of(period.count)
-  claim if is_limited(period.count, withheld_max) {
-    limit_of(published.count, withheld_max) <= limit_of(period.count, withheld_max)
+  claim low_count_of(published.count) >= low_count_of(period.count)
+  claim if has_high_count(period.count, withheld_max) {
+    high_count_of(published.count, withheld_max) <= high_count_of(period.count, withheld_max)
   }
 
-  if is_limited(period.count, withheld_max) {
+  if has_high_count(period.count, withheld_max) {
     fills_add_up(fills, if withheld_max is some(limit) { limit } else { 0 })
   }
 }
