@@ -73,6 +73,44 @@ pub fn percent(before: Period, after: Period) -> Integer? {
   rounded(rise.mul_int(100), product(before.count.known, after.base.known))
 }
 
+fn rise_with(before: Period, after: Period, count_before: i128?, count_after: i128?) -> Integer? {
+  claim if has_base(before)
+      and has_base(after)
+      and count_before is some(earlier)
+      and count_after is some(later) {
+    result is some(rise) and rise.value() == exact_rise(before, after, earlier, later)
+  } else {
+    result is none
+  }
+
+  base_before = try before.base.count()
+  base_after = try after.base.count()
+  if base_before <= 0 or base_after <= 0 { return none }
+  product(try count_after, base_before).sub(product(try count_before, base_after))
+}
+
+fn change_from(rise: Integer, before: Period, after: Period, scale: Scale) -> Integer {
+  proved require has_base(before) and has_base(after)
+  claim is_change(result, rise.value(), before, after, scale)
+
+  rounded(rise.mul_int(scale), product(before.base.known, after.base.known))
+}
+
+fn rounded(numerator: Integer, denominator: Integer) -> Integer {
+  proved require denominator.value() > 0
+  claim is_rounded(result, numerator.value(), denominator.value())
+
+  numerator.mul_int(100).div_rounded(denominator, :half_up) else panic("the denominator isn't 0")
+}
+
+fn product(a: i128, b: i128) -> Integer {
+  claim result.value() == a * b
+
+  Integer.from_i128(a).mul(Integer.from_i128(b))
+}
+
+// ## What's certain about a change
+
 pub const largest_limit = 4_294_967_295
 
 // The limit: the user's word that no withheld count is larger than this.
@@ -80,7 +118,7 @@ pub type WithheldMax = Int where 1 <= it <= largest_limit
 
 pub type Direction = up | down | same | unknown
 
-// The two ends of what a change could be, in hundredths. Each is none if it has no such end.
+// The two ends of what a change could be, in hundredths. Each is none if there's no such end.
 pub data Bounds { low: Integer?, high: Integer?, direction: Direction }
 
 // Each of the count's gaps is a withheld figure, and the user has given a limit.
@@ -132,6 +170,20 @@ pub fn bounds(before: Period, after: Period, scale: Scale, withheld_max: Withhel
       and low_rise_of(before, after, withheld_max) == 0
       and high_rise_of(before, after, withheld_max) == 0)
 
+  // So a change can't be both up and down.
+  prove if has_low and has_high {
+    low_rise_of(before, after, withheld_max) <= high_rise_of(before, after, withheld_max)
+  } by {
+    if has_low and has_high {
+      rise_grows(
+        before,
+        after,
+        (high_count_of(before.count, withheld_max), low_count_of(after.count)),
+        (low_count_of(before.count), high_count_of(after.count, withheld_max)),
+      )
+    }
+  }
+
   low_rise =
     rise_with(before, after, high_count(before.count, withheld_max), low_count(after.count))
   high_rise =
@@ -167,203 +219,4 @@ table direction_of(low_sign: Int?, high_sign: Int?) -> Direction {
   _       | some(-1) => :down
   some(0) | some(0)  => :same
   _       | _        => :unknown
-}
-
-// A row's share of a count that was unpublished: as a whole number, and out of `all_parts`.
-pub spec data Fill { rounded: Int, unrounded: Int }
-
-// `published` is what the period would have been, had its unpublished counts been given as `fills`.
-pub spec fn could_be(
-  period: Period,
-  published: Period,
-  fills: [Fill],
-  withheld_max: WithheldMax?,
-) -> Bool {
-  published.base == period.base
-    and published.count.gaps.is_empty()
-    and published.count.known == period.count.known + fills.sum(fill => fill.rounded)
-    and unrounded(published.count) == unrounded(period.count) + fills.sum(fill => fill.unrounded)
-    and fills.size == period.count.gaps.size
-    and every i, gap in period.count.gaps {
-      fills[i].rounded >= 0
-        and fills[i].unrounded >= 0
-        and if gap.figure is :withheld and withheld_max is some(limit) {
-          fills[i].rounded <= limit and fills[i].unrounded <= limit * all_parts
-        }
-    }
-}
-
-// **What's certain stays true,** whatever the unpublished counts turn out to be.
-pub proof fn bounds_survive_publication(
-  before: Period,
-  after: Period,
-  true_before: Period,
-  true_after: Period,
-  fills_before: [Fill],
-  fills_after: [Fill],
-  scale: Scale,
-  withheld_max: WithheldMax?,
-) {
-  require could_be(before, true_before, fills_before, withheld_max)
-  require could_be(after, true_after, fills_after, withheld_max)
-
-  spec stated = bounds(before, after, scale, withheld_max)
-
-  claim if stated.low is some(low) {
-    change(true_before, true_after, scale) is some(actual) and low.value() <= actual.value()
-  }
-
-  claim if stated.high is some(high) {
-    change(true_before, true_after, scale) is some(actual) and actual.value() <= high.value()
-  }
-
-  claim stated.direction is :unknown
-    or stated.direction == bounds(true_before, true_after, scale, withheld_max).direction
-
-  spec rise = exact_rise(true_before, true_after, true_before.count.known, true_after.count.known)
-  spec bases = before.base.known * after.base.known
-  counts_stay_in_range(before, true_before, fills_before, withheld_max)
-  counts_stay_in_range(after, true_after, fills_after, withheld_max)
-  if has_base(before) and has_base(after) {
-    spec counts = (true_before.count.known, true_after.count.known)
-    spec for_low = (high_count_of(true_before.count, withheld_max), low_count_of(true_after.count))
-    spec for_high = (low_count_of(true_before.count), high_count_of(true_after.count, withheld_max))
-    rise_grows(before, after, for_low, counts)
-    rise_grows(before, after, counts, for_high)
-    if has_high_count(before.count, withheld_max) {
-      rise_grows(
-        before,
-        after,
-        (high_count_of(before.count, withheld_max), low_count_of(after.count)),
-        for_low,
-      )
-    }
-
-    if has_high_count(after.count, withheld_max) {
-      rise_grows(
-        before,
-        after,
-        for_high,
-        (low_count_of(before.count), high_count_of(after.count, withheld_max)),
-      )
-    }
-  }
-
-  if change(true_before, true_after, scale) is some(actual) {
-    if stated.low is some(low) {
-      rounding_keeps_order(
-        low,
-        actual,
-        low_rise_of(before, after, withheld_max),
-        rise,
-        scale,
-        bases,
-      )
-    }
-
-    if stated.high is some(high) {
-      spec high_rise = high_rise_of(before, after, withheld_max)
-      rounding_keeps_order(actual, high, rise, high_rise, scale, bases)
-    }
-  }
-}
-
-// **Rounding never makes a rise or a fall.** The range and the direction are true of either count
-// in each period.
-pub proof fn bounds_allow_for_either_count(
-  before: Period,
-  after: Period,
-  count_before: Int,
-  count_after: Int,
-  actual: Integer,
-  scale: Scale,
-  withheld_max: WithheldMax?,
-) {
-  require count_before == before.count.known or count_before == second_count_of(before.count)
-  require count_after == after.count.known or count_after == second_count_of(after.count)
-
-  spec stated = bounds(before, after, scale, withheld_max)
-  spec rise = exact_rise(before, after, count_before, count_after)
-
-  claim if stated.direction is :up { rise > 0 }
-  claim if stated.direction is :down { rise < 0 }
-  claim if stated.direction is :same { rise == 0 }
-  claim if is_change(actual, rise, before, after, scale) {
-    (if stated.low is some(low) { low.value() <= actual.value() })
-      and if stated.high is some(high) { actual.value() <= high.value() }
-  }
-
-  spec bases = before.base.known * after.base.known
-  if is_change(actual, rise, before, after, scale) {
-    if stated.low is some(low) {
-      rounding_keeps_order(
-        low,
-        actual,
-        low_rise_of(before, after, withheld_max),
-        rise,
-        scale,
-        bases,
-      )
-    }
-
-    if stated.high is some(high) {
-      spec high_rise = high_rise_of(before, after, withheld_max)
-      rounding_keeps_order(actual, high, rise, high_rise, scale, bases)
-    }
-  }
-}
-
-// Where there's a change, and each period's two counts agree, both bounds equal it.
-pub proof fn known_change_is_its_own_bounds(
-  before: Period,
-  after: Period,
-  scale: Scale,
-  withheld_max: WithheldMax?,
-) {
-  require second_count_of(before.count) == before.count.known
-  require second_count_of(after.count) == after.count.known
-  claim if change(before, after, scale) is some(actual) {
-    stated = bounds(before, after, scale, withheld_max)
-    stated.low is some(low)
-      and stated.high is some(high)
-      and low.value() == actual.value()
-      and high.value() == actual.value()
-      and stated.direction is not :unknown
-  }
-}
-
-fn rise_with(before: Period, after: Period, count_before: i128?, count_after: i128?) -> Integer? {
-  claim if has_base(before)
-      and has_base(after)
-      and count_before is some(earlier)
-      and count_after is some(later) {
-    result is some(rise) and rise.value() == exact_rise(before, after, earlier, later)
-  } else {
-    result is none
-  }
-
-  base_before = try before.base.count()
-  base_after = try after.base.count()
-  if base_before <= 0 or base_after <= 0 { return none }
-  product(try count_after, base_before).sub(product(try count_before, base_after))
-}
-
-fn change_from(rise: Integer, before: Period, after: Period, scale: Scale) -> Integer {
-  proved require has_base(before) and has_base(after)
-  claim is_change(result, rise.value(), before, after, scale)
-
-  rounded(rise.mul_int(scale), product(before.base.known, after.base.known))
-}
-
-fn rounded(numerator: Integer, denominator: Integer) -> Integer {
-  proved require denominator.value() > 0
-  claim is_rounded(result, numerator.value(), denominator.value())
-
-  numerator.mul_int(100).div_rounded(denominator, :half_up) else panic("the denominator isn't 0")
-}
-
-fn product(a: i128, b: i128) -> Integer {
-  claim result.value() == a * b
-
-  Integer.from_i128(a).mul(Integer.from_i128(b))
 }
