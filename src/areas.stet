@@ -11,7 +11,7 @@ part proofs/areas
 // of their codes.
 pub data Area { districts: List<Size> }
 
-// An area's share of a district, relative to the district's other shares.
+// An area's share of a district, out of `all_parts`.
 pub data Share { area: Size, parts: Int }
 
 // `shares` has an entry for each district in the register, past or present. A district with a

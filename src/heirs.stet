@@ -2,7 +2,7 @@
 // or the one in which the pieces of its split come together again. Figures can pass to an heir
 // without any weights.
 import time { Date }
-import ./register { District, Link, Register, has_ended_by }
+import ./register { District, Register, has_ended_by }
 
 // All the land of the district `from` has come together in `to` by this date, along with any other
 // land. So every chain of changes out of `from` gets there.

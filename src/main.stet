@@ -195,7 +195,7 @@ fn run(options: Options) {
   }
 
   // Estimates are made just when they're asked for, and rates have the scale that was. The register
-  // was checked for the map's date, and for that of every release, and no others.
+  // was fetched for the map's date, and for that of every release, and no others.
   claim before make_table(history, years, style, chosen) {
     identical(chosen, options)
       and (style.method is :estimate) == options.estimate

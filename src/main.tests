@@ -1,7 +1,7 @@
 // These tests run the real main against two fake services, on a simulated machine.
 import server/scenarios {
   Behavior, CommandResult, FakeResponse, PeerRequest, Peers, checkpoint, peer_address, read_file,
-  run_command, set_peer, set_peer_behavior,
+  run_command, set_peer_behavior,
 }
 import ./fakes { changes_page, districts_page, figures_page, published, with_services, withheld }
 

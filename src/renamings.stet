@@ -19,7 +19,8 @@ pub spec fn ends_skipped_year(day: Date, dates: [Date]) -> Bool {
     and every date in dates { date.year != day.year }
 }
 
-// A recorded change excuses any new name between two dates, so names are compared on these as well.
+// One recorded change excuses a code's new name however far apart two dates are. So names are also
+// compared on these, to leave no year out.
 pub fn skipped_year_ends(dates: [Date]) -> List<Date> {
   claim every day: Date { result.has(day) == ends_skipped_year(day, dates) }
   claim every year: time.Year {

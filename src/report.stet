@@ -31,9 +31,6 @@ pub fn Style.keeps_area(self, register: Register, area: Area) -> Bool {
   area.districts.any(id => @keeps(register.districts[id].code))
 }
 
-// A name or a footnote lists this many districts, and counts the rest.
-const max_listed = 4
-
 // The names of the three columns that a row's heading fills.
 pub fn Style.heading_columns(self) -> List<Text> {
   if @by_district { ["district", "name", "area"] } else { ["area", "name", "districts"] }
@@ -104,9 +101,9 @@ pub fn number_cells(count: Total, base: Total, scale: Scale) -> NumberCells {
   }
 
   NumberCells {
-    count: number_cell(count.count(), 0),
-    base: number_cell(base.count(), 0),
-    rate: number_cell(totals.rate(count, base, scale), totals.rate_places),
+    count: number_cell(count.count(), places: 0),
+    base: number_cell(base.count(), places: 0),
+    rate: number_cell(totals.rate(count, base, scale), places: 2),  // A rate is in hundredths.
     status: status_of(count, base),
   }
 }
@@ -150,6 +147,9 @@ pub fn source_notes(register: Register, series: Str, total: Total) -> List<Text>
 pub fn district_list(register: Register, ids: [Size]) -> Text {
   short_list(ids.map(id => "{register.districts[id].name} ({register.districts[id].code})"))
 }
+
+// A list names up to this many districts. Of more, it names one fewer, and counts the rest.
+const max_listed = 4
 
 // Such as "A, B and C", or "A, B, C and 2 others".
 fn short_list(names: [Text]) -> Text {

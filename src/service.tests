@@ -1,4 +1,4 @@
-// Tests the paging through each of the three calls that use it.
+// Tests paging and the statuses of replies, through each of the three calls.
 import ./geography
 import ./helpers { new_year }
 import ./statistics

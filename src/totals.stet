@@ -1,6 +1,6 @@
 // Adds up figures into areas, and works out rates from the totals.
 import ./areas { Layout, Share, all_parts, divides_land, parts_in, reaches }
-import ./figures { Count, Source, published_amount }
+import ./figures { Source, published_amount }
 
 part proofs/totals
 
@@ -293,8 +293,6 @@ pub fn pool(years: [Total]) -> Total {
 
 // A rate is for this many of its base, as in "per 1,000 people".
 pub type Scale = Int where 1 <= it <= 4_294_967_295, "must be from 1 to 4294967295"
-
-pub const rate_places = 2
 
 // Returns the rate in hundredths.
 pub fn rate(count: Total, base: Total, scale: Scale) -> i128? {

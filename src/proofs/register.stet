@@ -1,4 +1,4 @@
-// What the proof of `replay` knows partway through.
+// What the proofs of `replay` and its helpers know partway through.
 part of register
 
 // `living` has the districts in `from..to` that haven't ended, and no others.
