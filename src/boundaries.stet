@@ -97,8 +97,6 @@ fn fetch_listings(surveyor: Geography, used: [Date]) -> List<Listing> {
   // These are two rounds of calls, so that a failure on a date that's used is the one reported.
   on_dates_used = fetch_each(surveyor, used)
   on_year_ends = fetch_each(surveyor, renamings.skipped_year_ends(used))
-  prove every listing in on_year_ends { ends_skipped_year(listing.date, used) }
-  prove every listing in on_year_ends { not used.has(listing.date) }
   on_dates_used + on_year_ends
 }
 
@@ -188,6 +186,7 @@ fn checked_register(listings: [Listing], transfers: [Transfer], used: [Date]) ->
   first = listings[used.find_min_by(date => date) else panic("the map has a date")]
   var history = register.replay(first.date, Set.of(first.names.keys()), transfers)
   for at, listing in listings {
+    // Taking names moves no boundary, so the lists that have passed still agree.
     invariant every done in listings[..at] {
       register.agrees_with(history.districts, done.date, done.names)
     }

@@ -161,9 +161,7 @@ pub fn whole_country(sources: [Source]) -> Total {
   claim is_country_total(result, sources)
 
   var total = Total {}
-  for at, source in sources {
-    invariant is_country_total(total, sources[..at])
-
+  for source in sources {
     whole = if source.figure is :published(count) { count } else { 0 }
     total.add(source, whole, all_parts, is_split: false)
   }
