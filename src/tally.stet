@@ -50,10 +50,15 @@ pub fn Tally.new(register: Register, years: [Year], style: Style, has_total: Boo
   Tally { layout, scopes, counts, bases }
 }
 
+pub spec fn has_areas_first(scopes: [Scope], layout: Layout) -> Bool {
+  layout.areas.size <= scopes.size and every s, scope in scopes {
+    if s < layout.areas.size { scope == :area(s) } else { scope is not :area(_) }
+  }
+}
+
 // Returns a scope for each area, in order, and then those that `--total` adds.
 pub fn scopes_of(register: Register, layout: Layout, style: Style, has_total: Bool) -> List<Scope> {
-  claim result.size >= layout.areas.size
-  claim every a in 0..layout.areas.size { result[a] == :area(a) }
+  claim has_areas_first(result, layout)
   claim every scope in result {
     match scope {
       :area(a) => a < layout.areas.size
@@ -97,16 +102,24 @@ pub spec fn are_totals_of(
 // A total of several areas goes back to the sources. Adding up the areas' own totals would allow
 // for a shared withheld figure once in each of them.
 fn totals_of(register: Register, layout: Layout, scopes: [Scope], release: Release) -> List<Total> {
+  proved require has_areas_first(scopes, layout)
   claim if succeeds { are_totals_of(result, register, layout, scopes, release) }
   claim if succeeds and (every shares in layout.shares { shares.size == 1 }) {
     totals.has_no_estimates(result)
   }
 
   sources = figures.join(register, release)
-  by_area = totals.add_up(layout, sources)
-  scopes.map(scope => match scope {
-    :area(a) => by_area[a]
-    :chosen(is_chosen) => totals.chosen_together(layout, sources, is_chosen)
-    :country => totals.whole_country(sources)
-  })
+  var found = totals.add_up(layout, sources)
+  for at, scope in scopes {
+    invariant found.size == max(at, layout.areas.size)
+    invariant every s, total in found { is_total_for(scopes[s], total, layout, sources) }
+
+    match scope {
+      :area(_) => {}  // `add_up` has made its total.
+      :chosen(is_chosen) => found.push(totals.chosen_together(layout, sources, is_chosen))
+      :country => found.push(totals.whole_country(sources))
+    }
+  }
+
+  found
 }
